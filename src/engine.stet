@@ -1,0 +1,47 @@
+// The engine's torque and fuel flow at any speed and throttle.
+import ./curve { interpolate }
+
+pub type Rpm = Int where 100 <= it <= 100_000
+pub type NewtonMeters = F64 where 0.01 <= it <= 10_000.0
+pub type LitersPerHour = F64 where 0.001 <= it <= 1000.0
+
+pub data Point {
+  rpm: Rpm,
+  torque_nm: NewtonMeters,  // At full throttle.
+  full_throttle_l_per_h: LitersPerHour,
+  no_load_l_per_h: LitersPerHour,
+} where no_load_l_per_h <= full_throttle_l_per_h, "no_load_l_per_h is above full_throttle_l_per_h"
+
+pub type Curve = List<Point>
+  where every i in 1..it.size { it[i - 1].rpm < it[i].rpm }, "rpm must rise from point to point"
+
+pub data Engine {
+  clutch_rpm: Rpm,  // What the engine holds while the clutch slips, in the lowest gear.
+  max_rpm: Rpm,
+  curve: Curve,
+}
+  where clutch_rpm < max_rpm, "clutch_rpm must be below max_rpm",
+    covers(curve, clutch_rpm, max_rpm), "the curve must reach from clutch_rpm to max_rpm"
+
+fn covers(curve: [Point], low: Rpm, high: Rpm) -> Bool {
+  curve.size > 0 and curve[0].rpm <= low and high <= curve[curve.size - 1].rpm
+}
+
+// Below the curve the engine is bogging down, and its torque fades to nothing. Above the curve it
+// keeps its last torque, as if it had no limiter, so that an overspeed shows.
+pub fn Engine.full_torque_nm(self, rpm: F64) -> F64 {
+  slowest = @curve[0]
+  if rpm < F64(slowest.rpm) { return slowest.torque_nm * rpm / F64(slowest.rpm) }
+  @measured(rpm, point => point.torque_nm)
+}
+
+// At one engine speed, fuel flow rises in a straight line with torque. This is the Willans line.
+pub fn Engine.fuel_l_per_h(self, rpm: F64, torque_nm: F64) -> F64 {
+  no_load = @measured(rpm, point => point.no_load_l_per_h)
+  full = @measured(rpm, point => point.full_throttle_l_per_h)
+  no_load + (full - no_load) * torque_nm / @full_torque_nm(rpm)
+}
+
+fn Engine.measured(self, rpm: F64, column: fn(Point) -> F64) -> F64 {
+  interpolate(@curve, rpm, point => F64(point.rpm), column)
+}

@@ -1,0 +1,20 @@
+const engine: Engine = Engine {
+  clutch_rpm: 3000,
+  max_rpm: 7000,
+  curve: [
+    Point { rpm: 3000, torque_nm: 6.0, full_throttle_l_per_h: 1.0, no_load_l_per_h: 0.25 },
+    Point { rpm: 7000, torque_nm: 10.0, full_throttle_l_per_h: 3.0, no_load_l_per_h: 0.75 },
+  ],
+}
+
+test "torque follows the curve, fades below it and holds above it" {
+  expect engine.full_torque_nm(5000.0) == 8.0
+  expect engine.full_torque_nm(1500.0) == 3.0
+  expect engine.full_torque_nm(12_000.0) == 10.0
+}
+
+test "fuel flow runs from no load to full throttle" {
+  expect engine.fuel_l_per_h(5000.0, 0.0) == 0.5
+  expect engine.fuel_l_per_h(5000.0, 2.0) == 0.875
+  expect engine.fuel_l_per_h(5000.0, 8.0) == 2.0
+}
