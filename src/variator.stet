@@ -1,0 +1,60 @@
+// The rollers' push on the front pulley, which the shape of their ramps decides.
+import math { tau }
+import ./curve { interpolate }
+
+type Hundredths = Decimal(2)
+pub type Travel = Hundredths where 0 <= it <= 10_000
+pub type Radius = Hundredths where 1 <= it <= 10_000
+pub type SlotCount = Int where 2 <= it <= 100
+
+// Where a roller's center is, from the shaft's, once the pulley has closed by `travel_mm`.
+pub data RampPoint { travel_mm: Travel, roller_radius_mm: Radius }
+
+pub type RampShape = List<RampPoint>
+  where it.size >= 2 and it[0].travel_mm == 0, "needs two points or more, starting at travel_mm 0",
+    rises(it), "travel_mm and roller_radius_mm must both rise from point to point"
+
+fn rises(shape: [RampPoint]) -> Bool {
+  every i in 1..shape.size {
+    shape[i - 1].travel_mm < shape[i].travel_mm
+      and shape[i - 1].roller_radius_mm < shape[i].roller_radius_mm
+  }
+}
+
+pub data Variator { slots: SlotCount, ramp_shape: RampShape }
+
+// How far the rollers move outward for each unit that the pulley closes.
+data Leverage { travel_mm: F64, ratio: F64 }
+
+pub type Ramp { shape: RampShape, leverage: List<Leverage> }
+
+// A real ramp is a smooth curve through the measured points. So each stretch's slope is taken to
+// hold at its middle, and to blend into the next, or the force would jump at every point.
+pub fn Ramp.new(shape: RampShape) -> Ramp {
+  leverage = List.filled_by(shape.size - 1, i => {
+    (from, to) = (shape[i], shape[i + 1])
+    Leverage {
+      travel_mm: F64(from.travel_mm + to.travel_mm) / 2.0,
+      ratio: F64(to.roller_radius_mm - from.roller_radius_mm) / F64(to.travel_mm - from.travel_mm),
+    }
+  })
+
+  Ramp { shape, leverage }
+}
+
+// The travel at which the rollers reach the end of their ramps.
+pub fn Ramp.max_travel_mm(self) -> F64 { F64(@shape[@shape.size - 1].travel_mm) }
+
+// The force with which rollers of this total weight close the pulley. The work that they do in
+// flying outward is the work done on the pulley.
+pub fn Ramp.force_n(self, travel_mm: F64, grams: F64, rpm: F64) -> F64 {
+  radius_mm = interpolate(
+    @shape,
+    travel_mm,
+    point => F64(point.travel_mm),
+    point => F64(point.roller_radius_mm),
+  )
+
+  outward_n = grams / 1000.0 * (rpm * tau / 60.0).powi(2) * radius_mm / 1000.0
+  outward_n * interpolate(@leverage, travel_mm, point => point.travel_mm, point => point.ratio)
+}
