@@ -2,7 +2,7 @@
 import math { tau }
 import ./curve { interpolate }
 
-type Hundredths = Decimal(2)
+pub type Hundredths = Decimal(2)
 pub type Travel = Hundredths where 0 <= it <= 10_000
 pub type Radius = Hundredths where 1 <= it <= 10_000
 pub type SlotCount = Int where 2 <= it <= 100

@@ -1,0 +1,130 @@
+// Balances the rollers against the rear spring, to find the gear at a road speed.
+import ./belt { Belt, Friction, Grip }
+import ./chassis { Chassis }
+import ./engine { Engine }
+import ./pulleys { Gear, Millimeters, Pulleys }
+import ./variator { Ramp, Variator }
+
+// The shift is searched in this many steps, and then the step with the balance is halved until
+// it's under a millionth of the travel.
+const search_steps = 32
+const halvings = 16
+
+pub type CamDegrees = F64 where 1.0 <= it <= 90.0
+pub type Newtons = F64 where 1.0 <= it <= 100_000.0
+pub type SpringRate = F64 where 0.0 <= it <= 10_000.0
+
+// The slanted slots in the rear pulley, which squeeze the belt harder as the torque rises. The
+// angle is from the pulley's face, so 90 degrees is a straight slot that adds nothing.
+pub data TorqueCam { degrees: CamDegrees, radius_mm: Millimeters }
+
+pub data Scooter {
+  engine: Engine,
+  variator: Variator,
+  pulleys: Pulleys,
+  belt_friction: Friction,
+  torque_cam: TorqueCam,
+  chassis: Chassis,
+}
+
+// The parts that a mechanic swaps. The preload is the spring's push with the rear pulley shut.
+pub data Tune { roller_grams: F64, preload_n: Newtons, rate_n_per_mm: SpringRate }
+
+pub type Throttle = full | for_thrust(newtons: F64)
+
+// The transmission at one road speed, in one gear.
+pub data State {
+  gear: Gear,
+  rpm: F64,
+  torque_nm: F64,
+  is_flat_out: Bool,  // The engine gives all that it has, which is less than was asked.
+  is_clutch_slipping: Bool,
+  thrust_n: F64,
+  roller_force_n: F64,
+  grip: Grip,
+}
+
+fn State.is_shifting_up(self) -> Bool { @roller_force_n > @grip.front_force_n }
+
+// A scooter, with all that doesn't depend on its tune worked out once.
+pub type Drive {
+  pub readonly scooter: Scooter,
+  ramp: Ramp,
+  belt: Belt,
+  cam_n_per_nm: F64,
+  gears: List<Gear>,  // From the lowest to the highest, in equal steps of travel.
+}
+
+pub fn Drive.new(scooter: Scooter) -> Drive {
+  if scooter.pulleys.misfit() is some(misfit) { fail misfit }
+
+  ramp = Ramp(scooter.variator.ramp_shape)
+  max_travel_mm = min(scooter.pulleys.max_travel_mm(), ramp.max_travel_mm())
+  cam = scooter.torque_cam
+  Drive {
+    scooter,
+    ramp,
+    belt: Belt(scooter.pulleys, scooter.belt_friction),
+    // Half of the torque passes through the sliding face, and so through the cam.
+    cam_n_per_nm: 0.5 / (cam.radius_mm / 1000.0 * cam.degrees.to_radians().tan()),
+    gears: List.filled_by(search_steps + 1, step => {
+      scooter.pulleys.gear(max_travel_mm * F64(step) / F64(search_steps))
+    }),
+  }
+}
+
+pub fn Drive.lowest(self) -> Gear { @gears[0] }
+pub fn Drive.highest(self) -> Gear { @gears[search_steps] }
+
+// Returns where the transmission settles. If the forces balance in several gears, that's the
+// lowest, which is the one that a scooter gathering speed comes to first.
+pub fn Drive.settle(self, tune: Tune, kmh: F64, throttle: Throttle) -> State {
+  step = @gears.find_where(gear => not @state(gear, tune, kmh, throttle).is_shifting_up())
+    else return @state(@highest(), tune, kmh, throttle)
+  if step == 0 { return @state(@lowest(), tune, kmh, throttle) }
+
+  var low_mm = @gears[step - 1].travel_mm, high = @gears[step]
+  for _ in 0..halvings {
+    middle = @scooter.pulleys.gear((low_mm + high.travel_mm) / 2.0)
+    if @state(middle, tune, kmh, throttle).is_shifting_up() {
+      low_mm = middle.travel_mm
+    } else {
+      high = middle
+    }
+  }
+
+  @state(high, tune, kmh, throttle)
+}
+
+// The forces with the pulleys held in this gear, whether or not they balance.
+fn Drive.state(self, gear: Gear, tune: Tune, kmh: F64, throttle: Throttle) -> State {
+  engine = @scooter.engine
+  chassis = @scooter.chassis
+
+  // The clutch is behind the belt, so it's the rear pulley's speed that makes it bite. Rollers that
+  // shift up too early drag the engine below `clutch_rpm`.
+  biting_rpm = F64(engine.clutch_rpm) / @lowest().ratio()
+  driven_rpm = chassis.pulley_rpm(kmh)
+  rpm = max(driven_rpm, biting_rpm) * gear.ratio()
+
+  thrust_per_nm = chassis.thrust_per_nm() * gear.ratio()
+  full_nm = engine.full_torque_nm(rpm)
+  wanted_nm = match throttle {
+    :full => F64.infinity()
+    :for_thrust(newtons) => max(newtons, 0.0) / thrust_per_nm  // Downhill, the brakes do the rest.
+  }
+
+  torque_nm = min(wanted_nm, full_nm)
+  spring_n = tune.preload_n + tune.rate_n_per_mm * gear.rear_travel_mm
+  clamp_n = spring_n + @cam_n_per_nm * torque_nm * gear.ratio()
+  State {
+    gear,
+    rpm,
+    torque_nm,
+    is_flat_out: wanted_nm > full_nm,
+    is_clutch_slipping: driven_rpm < biting_rpm,
+    thrust_n: torque_nm * thrust_per_nm,
+    roller_force_n: @ramp.force_n(gear.travel_mm, tune.roller_grams, rpm),
+    grip: @belt.grip(gear, clamp_n, torque_nm / (gear.front_radius_mm / 1000.0)),
+  }
+}

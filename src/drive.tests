@@ -1,0 +1,81 @@
+import ./samples
+import ./variator { RampPoint }
+
+type Grams = Int where 10 <= it <= 400
+type Preload = Int where 50 <= it <= 1500
+type Kmh = Int where 0 <= it <= 130
+type Thrust = Int where -200 <= it <= 900
+
+fn tune(grams: F64, preload_n: Newtons = 330.0) -> Tune {
+  Tune { roller_grams: grams, preload_n, rate_n_per_mm: 8.0 }
+}
+
+test "the forces balance, unless the pulley is pressed against a stop" (
+  grams: Grams,
+  preload: Preload,
+  kmh: Kmh,
+  thrust: Thrust?,
+) {
+  drive = Drive(samples.scooter())
+  throttle: Throttle = if thrust is some(newtons) { :for_thrust(F64(newtons)) } else { :full }
+  state = drive.settle(tune(F64(grams), F64(preload)), F64(kmh), throttle)
+  excess = state.roller_force_n / state.grip.front_force_n - 1.0
+  if state.gear == drive.lowest() {
+    expect excess <= 0.0
+  } else if state.gear == drive.highest() {
+    expect excess > -1e-4
+  } else {
+    expect excess.abs() < 1e-4
+    expect drive.highest().ratio() < state.gear.ratio() < drive.lowest().ratio()
+  }
+}
+
+test "it pulls away in the lowest gear on a slipping clutch, and ends in the highest" {
+  drive = Drive(samples.scooter())
+  start = drive.settle(tune(78.0), 0.0, :full)
+  expect start.gear == drive.lowest() and start.is_clutch_slipping
+  expect start.rpm.is_near(3800.0, 1e-6)
+
+  end = drive.settle(tune(78.0), 110.0, :full)
+  expect end.gear == drive.highest() and not end.is_clutch_slipping
+}
+
+test "lighter rollers, a stiffer spring and more throttle each raise the engine's speed" {
+  drive = Drive(samples.scooter())
+  kmh = F64(each(40, 50, 60))
+  usual = drive.settle(tune(78.0), kmh, :full).rpm
+  expect drive.settle(tune(66.0), kmh, :full).rpm > usual
+  expect drive.settle(tune(78.0, 420.0), kmh, :full).rpm > usual
+  expect drive.settle(tune(78.0), kmh, :for_thrust(80.0)).rpm < usual
+}
+
+test "rollers that are far too heavy shift up at rest, and bog the engine" {
+  drive = Drive(samples.scooter())
+  start = drive.settle(tune(400.0), 0.0, :full)
+  expect start.rpm < 3800.0
+  expect start.thrust_n < drive.settle(tune(78.0), 0.0, :full).thrust_n
+}
+
+test "part throttle gives the thrust that's asked for, if the engine has it" {
+  drive = Drive(samples.scooter())
+  easy = drive.settle(tune(78.0), 45.0, :for_thrust(90.0))
+  expect easy.thrust_n.is_near(90.0, 1e-9) and not easy.is_flat_out
+  expect drive.settle(tune(78.0), 45.0, :for_thrust(900.0)) == drive.settle(tune(78.0), 45.0, :full)
+  expect drive.settle(tune(78.0), 45.0, :for_thrust(-90.0)).torque_nm == 0.0
+}
+
+test "a short ramp stops the shift early" {
+  var scooter = samples.scooter()
+  scooter.variator.ramp_shape = [
+    RampPoint { travel_mm: 0, roller_radius_mm: 28 },
+    RampPoint { travel_mm: 6, roller_radius_mm: 36 },
+  ]
+
+  expect Drive(scooter).settle(tune(78.0), 110.0, :full).gear.travel_mm == 6.0
+}
+
+test "a belt that doesn't fit is refused" {
+  var scooter = samples.scooter()
+  scooter.pulleys.belt_length_mm = 800.0
+  expect Drive(scooter) fails :belt_too_long
+}
