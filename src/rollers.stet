@@ -72,3 +72,55 @@ pub fn Fill.total_grams(self) -> Hundredths { @slots.sum(grams => Hundredths(gra
 
 // The weights that it uses, lightest first. It takes one set of each.
 pub fn Fill.weights(self) -> List<Grams> { Set.of(@slots).keys().sorted() }
+
+// Returns one fill for each total weight that up to three stocked weights can make, lightest first.
+// Only the total pushes on the pulley, so fills with the same total behave alike. The one that's
+// kept opens the fewest sets, and then has the closest weights.
+pub fn stocked_fills(slot_count: SlotCount, stock: [Shelf]) -> List<Fill> {
+  claim every fill in result { is_from_stock(fill.slots, slot_count, stock) }
+
+  simplest_patterns(slot_count, stock).map(pattern => {
+    Fill.repeating(pattern, slot_count, stock) catch _ { panic("each pattern is even and stocked") }
+  })
+}
+
+fn simplest_patterns(slot_count: SlotCount, stock: [Shelf]) -> List<List<Grams>> {
+  weights = Set.of(stock.filter(shelf => shelf.sets > 0).map(shelf => shelf.grams)).keys().sorted()
+  var by_total = Map<Int, (Effort, List<Grams>)>()
+  for_each_pattern(weights, (sets, pattern) => {
+    repeats = slot_count / pattern.size
+    if repeats < 2 or slot_count % pattern.size != 0 { return }
+
+    total = pattern.sum(grams => grams.units) * repeats
+    effort = (sets, spread(pattern))
+    if by_total.get(total) is some((least, _)) and least <= effort { return }
+    by_total[total] = (effort, copy pattern)
+  })
+
+  by_total.keys().sorted().map(total => by_total[total].1)
+}
+
+// The number of sets to open, and then the gap between the lightest roller and the heaviest.
+type Effort = (Int, Int)
+
+fn spread(pattern: [Grams]) -> Int {
+  (pattern.max() else panic("it isn't empty")).units
+    - (pattern.min() else panic("it isn't empty")).units
+}
+
+// Up to three weights can only be spaced evenly in these ways: one alone, halves, thirds, or a half
+// and two quarters.
+fn for_each_pattern(weights: [Grams], offer: fn(Int, [Grams])) {
+  for i, a in weights {
+    offer(1, [a])
+    for j, b in weights[..i] {
+      offer(2, [b, a])
+      for c in weights[..j] {
+        offer(3, [c, b, a])
+        offer(3, [c, b, c, a])
+        offer(3, [b, c, b, a])
+        offer(3, [a, c, a, b])
+      }
+    }
+  }
+}

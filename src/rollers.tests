@@ -58,3 +58,47 @@ test "a pattern is refused if it leaves slots over, is uneven or isn't on the sh
   expect Fill.repeating([12, 13], 6, stock) fails :out_of_stock(13)
   expect Fill.repeating([15], 6, stock) fails :out_of_stock(15)
 }
+
+type SmallWeight = Int where 8 <= it <= 14
+type FewSets = Int where 0 <= it <= 2
+
+// The sets that an arrangement opens, and how far apart its weights are.
+fn effort_of(slots: [Grams]) -> (Int, Int) {
+  sorted = slots.sorted()
+  (Set.of(slots).size, sorted[sorted.size - 1].units - sorted[0].units)
+}
+
+fn expect_simplest_fills(slot_count: SlotCount, stock: [Shelf]) {
+  in_stock = Set.of(stock.filter(shelf => shelf.sets > 0).map(shelf => shelf.grams)).keys()
+  var least = Map<Int, (Int, Int)>()
+  for slots in arrangements(in_stock, slot_count) {
+    if not has_equal_gaps(slots) or Set.of(slots).size > 3 { continue }
+    edit effort = least.get_or_insert(slots.sum(grams => grams.units), effort_of(slots))
+    if effort_of(slots) < effort { effort = effort_of(slots) }
+  }
+
+  found = stocked_fills(slot_count, stock)
+  expect found.map(fill => (fill.total_grams().units, effort_of(fill.slots)))
+    == least.keys().sorted().map(total => (total, least[total]))
+}
+
+test "six slots get the simplest fill of each total that any even arrangement has" (
+  shelves: [(SmallWeight, FewSets); 4],
+) {
+  expect_simplest_fills(6, shelves.map(((grams, sets)) => Shelf { grams: Grams(grams), sets }))
+}
+
+test "so does any other number of slots" {
+  expect_simplest_fills(each(2..=9), shelves([13, 9, 10.25]))
+}
+
+test "twelve slots take halves, thirds and quarters" {
+  totals = stocked_fills(12, shelves([1, 10, 100])).map(fill => fill.total_grams())
+  expect totals == [12, 66, 120, 336, 363, 444, 606, 633, 660, 1200]
+}
+
+test "a plain set is chosen over a mix of the same weight" {
+  fills = stocked_fills(6, shelves([12, 10, 11]))
+  expect fills.map(fill => fill.weights()) == [[10], [10, 11], [11], [11, 12], [12]]
+  expect stocked_fills(6, []).is_empty()
+}
