@@ -103,9 +103,9 @@ fn Drive.state(self, gear: Gear, tune: Tune, kmh: F64, throttle: Throttle) -> St
 
   // The clutch is behind the belt, so it's the rear pulley's speed that makes it bite. Rollers that
   // shift up too early drag the engine below `clutch_rpm`.
-  biting_rpm = F64(engine.clutch_rpm) / @lowest().ratio()
-  driven_rpm = chassis.pulley_rpm(kmh)
-  rpm = max(driven_rpm, biting_rpm) * gear.ratio()
+  biting_rpm = F64(engine.clutch_rpm) * (gear.ratio() / @lowest().ratio())
+  driven_rpm = chassis.pulley_rpm(kmh) * gear.ratio()
+  rpm = max(driven_rpm, biting_rpm)
 
   thrust_per_nm = chassis.thrust_per_nm() * gear.ratio()
   full_nm = engine.full_torque_nm(rpm)

@@ -1,6 +1,7 @@
 // A 110 cc scooter for the tests to share.
 import ./chassis { Chassis }
-import ./drive { Scooter, TorqueCam }
+import ./drive { Scooter, TorqueCam, Tune }
+import ./duty { Climb, Duty, Ride }
 import ./engine { Engine, Point }
 import ./pulleys { Pulley, Pulleys }
 import ./variator { RampPoint, Variator }
@@ -45,4 +46,21 @@ pub fn scooter() -> Scooter {
       rolling_resistance: 0.02,
     },
   }
+}
+
+pub fn duty() -> Duty {
+  Duty {
+    rider_kg: 70.0,
+    passenger_kg: 70.0,
+    top_speed_kmh: 90,
+    climb: Climb { grade_percent: 20, speed_kmh: 25 },
+    rides: [
+      Ride { name: "alone", share: 1.0, speed_kmh: 45 },
+      Ride { name: "two up", share: 3.0, speed_kmh: 35, load_kg: 70.0, grade_percent: 2 },
+    ],
+  }
+}
+
+pub fn tune(roller_grams: Int, preload_n: Int = 330) -> Tune {
+  Tune { roller_grams: F64(roller_grams), preload_n: F64(preload_n), rate_n_per_mm: 8.0 }
 }

@@ -1,0 +1,71 @@
+import ./drive { Scooter }
+import ./samples
+import ./variator { RampPoint }
+
+type Grams = Int where 30 <= it <= 250
+type Preload = Int where 50 <= it <= 900
+
+test "there's a reading at every whole speed, and none flatters the tune" (
+  grams: Grams,
+  preload: Preload,
+) {
+  drive = Drive(samples.scooter())
+  tune = samples.tune(grams, preload)
+  readings = full_throttle(drive, samples.duty(), tune)
+  speeds = readings.map(reading => reading.kmh)
+  expect speeds.is_sorted() and speeds.last() == 90
+  expect speeds.filter(kmh => kmh % 1 == 0) == List.filled_by(91, kmh => Speed(kmh))
+
+  for reading in readings {
+    state = drive.settle(tune, F64(reading.kmh), :full)
+    climb = drive.scooter.chassis.steepest_percent(F64(reading.kmh), 140.0, state.thrust_n)
+    expect 0.0 <= F64(reading.rpm) - state.rpm < 1.0
+    expect 0.0 <= F64(reading.slip) - 100.0 * state.grip.used < 0.1
+    expect 0.0 <= climb - F64(reading.climb) < 0.1
+  }
+}
+
+// The ramp is steep in its middle and then flattens, so the pulley sticks there and snaps shut.
+fn snapping_scooter() -> Scooter {
+  var scooter = samples.scooter()
+  scooter.variator.ramp_shape = [
+    RampPoint { travel_mm: 0, roller_radius_mm: 28 },
+    RampPoint { travel_mm: 2, roller_radius_mm: 32 },
+    RampPoint { travel_mm: 3, roller_radius_mm: 33 },
+    RampPoint { travel_mm: 4, roller_radius_mm: 36 },
+    RampPoint { travel_mm: 13, roller_radius_mm: 54 },
+  ]
+
+  scooter
+}
+
+// The highest engine speed and slip, at every 0.01 km/h up to 50.
+fn finest_peaks(drive: Drive, tune: Tune) -> (F64, F64) {
+  var rpm = 0.0, used = 0.0
+  for hundredths in 0..=5000 {
+    state = drive.settle(tune, F64(hundredths) / 100.0, :full)
+    rpm = max(rpm, state.rpm)
+    used = max(used, state.grip.used)
+  }
+
+  (rpm, 100.0 * used)
+}
+
+test "an overspeed of one rpm is found, even between two whole speeds" {
+  var scooter = snapping_scooter()
+  tune = samples.tune(each(70, 80, 95))
+  (peak_rpm, _) = finest_peaks(Drive(scooter), tune)
+  scooter.engine.max_rpm = whole(peak_rpm.ceil()) - 1
+
+  readings = full_throttle(Drive(scooter), samples.duty(), tune)
+  over = readings.filter(reading => reading.kmh <= 50 and reading.rpm > scooter.engine.max_rpm)
+  expect over.size > 0
+  expect over.all(reading => reading.kmh % 1 != 0)
+}
+
+test "the worst slip is found, even between two whole speeds" {
+  drive = Drive(samples.scooter())
+  tune = samples.tune(each(60, 90, 140, 200), each(100, 330))
+  (_, peak_slip) = finest_peaks(drive, tune)
+  expect full_throttle(drive, samples.duty(), tune).any(reading => F64(reading.slip) >= peak_slip)
+}
