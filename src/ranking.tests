@@ -1,0 +1,54 @@
+import ./rollers { Grams }
+import ./samples
+
+const springs: Springs = [
+  Spring { name: "standard", preload_n: 330.0, rate_n_per_mm: 8.0 },
+  Spring { name: "worn out", preload_n: 5.0, rate_n_per_mm: 1.0 },
+  Spring { name: "stiff", preload_n: 450.0, rate_n_per_mm: 11.0 },
+]
+
+fn stock_of(weights: [Grams]) -> Stock {
+  Stock { rollers: weights.map(grams => Shelf { grams, sets: 1 }), springs }
+}
+
+test "each fill is tried with each spring, and the heaviest that passes uses least fuel" {
+  ranking = Ranking(Drive(samples.scooter()), samples.duty(), stock_of([8, 16]))
+  expect ranking.trials.size == 9
+  expect ranking.ranked.map(trial => "{trial.fill.total_grams()} {trial.spring.name}")
+    == ["96.00 standard", "96.00 stiff", "72.00 standard", "72.00 stiff"]
+}
+
+type Weight = Int where 7 <= it <= 28
+
+test "no evenly spaced combination beats the first" (a: Weight, b: Weight, c: Weight) {
+  drive = Drive(samples.scooter())
+  var best = List<Fuel>()
+  for grams in Set.of([6 * a, 6 * b, 6 * c, 3 * (a + b), 3 * (a + c), 3 * (b + c)]).keys()
+      + if a != b and b != c and a != c { [2 * (a + b + c)] } else { [] } {
+    for spring in springs {
+      tried = Tune {
+        ..samples.tune(grams),
+        preload_n: spring.preload_n,
+        rate_n_per_mm: spring.rate_n_per_mm,
+      }
+
+      found = verdict.try_out(drive, samples.duty(), tried)
+      if found.faults.is_empty() and found.fuel is some(used) { best.push(used) }
+    }
+  }
+
+  ranking = Ranking(drive, samples.duty(), stock_of([Grams(a), Grams(b), Grams(c)]))
+  expect ranking.ranked.first().map(trial => trial.fuel()) == best.min()
+}
+
+test "on equal fuel the better climber is first, and after that the order is kept" {
+  var trials = try_stock(Drive(samples.scooter()), samples.duty(), stock_of([14, 16]))
+  trials.truncate(3)
+  for at, edit trial in trials {
+    trial.verdict.fuel = 2
+    trial.verdict.least_climb.climb = if at == 1 { 30 } else { 25 }
+  }
+
+  expect rank(trials).map(trial => trial.fill.total_grams()) == [90, 84, 96]
+  expect rank([]).is_empty()
+}

@@ -1,0 +1,82 @@
+// Decides whether a tune is rejected, from its readings.
+import ./drive { Drive, Tune }
+import ./duty { Duty }
+import ./fuel { Fuel, Leg }
+import ./sweep { Reading, Speed }
+
+pub table Fault | label: Str {
+  slips         | "slips the belt"
+  overspeeds    | "overspeeds the engine"
+  cannot_climb  | "can't climb the ramp"
+  falls_behind  | "can't keep up a ride"
+}
+
+// A tune's worst reading of each kind, and the faults that they show.
+pub data Verdict {
+  most_rpm: Reading,
+  most_slip: Reading,
+  least_climb: Reading,  // Of the readings up to the ramp's speed.
+  fuel: Fuel?,
+  faults: List<Fault>,
+} where fuel is not none or not faults.is_empty()
+
+// Whether any reading, at full throttle or on a ride, shows this fault.
+pub spec fn is_shown(
+  fault: Fault,
+  swept: [Reading],
+  legs: [Leg],
+  max_rpm: Int,
+  duty: Duty,
+) -> Bool {
+  match fault {
+    :slips => swept.any(reading => reading.slip > 100) or legs.any(leg => leg.reading.slip > 100)
+    :overspeeds =>
+      swept.any(reading => reading.rpm > max_rpm) or legs.any(leg => leg.reading.rpm > max_rpm)
+    :cannot_climb => swept.any(
+      reading => reading.kmh.units <= 100 * duty.climb.speed_kmh
+        and reading.climb < duty.climb.grade_percent
+    )
+    :falls_behind => legs.any(leg => leg.l_per_100km is none)
+  }
+}
+
+pub fn judge(swept: [Reading], legs: [Leg], max_rpm: Int, duty: Duty) -> Verdict {
+  // A tune is given a fault if and only if some reading shows it.
+  claim every fault: Fault {
+    result.faults.has(fault) == is_shown(fault, swept, legs, max_rpm, duty)
+  }
+
+  claim result.fuel == fuel.average(legs)
+
+  readings = swept + legs.map(leg => leg.reading)
+  on_ramp = swept.filter(reading => reading.kmh <= Speed(duty.climb.speed_kmh))
+  most_rpm = readings.max_by(reading => reading.rpm) else panic("a sweep has readings")
+  most_slip = readings.max_by(reading => reading.slip) else panic("a sweep has readings")
+  least_climb = on_ramp.min_by(reading => reading.climb) else panic("a sweep starts at rest")
+  used = fuel.average(legs)
+
+  var faults = List<Fault>()
+  if most_slip.slip > 100 { faults.push(:slips) }
+  if most_rpm.rpm > max_rpm { faults.push(:overspeeds) }
+  if least_climb.climb < duty.climb.grade_percent { faults.push(:cannot_climb) }
+  if used is none { faults.push(:falls_behind) }
+  Verdict { most_rpm, most_slip, least_climb, fuel: used, faults }
+}
+
+// At full throttle, the belt holds, the engine stays within its limit and the scooter gets its
+// passenger up the ramp.
+pub spec fn is_harmless(drive: Drive, duty: Duty, tune: Tune) -> Bool {
+  every reading in sweep.full_throttle(drive, duty, tune) {
+    is_on_ramp = reading.kmh.units <= 100 * duty.climb.speed_kmh
+    reading.slip <= 100
+      and reading.rpm <= drive.scooter.engine.max_rpm
+      and (reading.climb >= duty.climb.grade_percent or not is_on_ramp)
+  }
+}
+
+pub fn try_out(drive: Drive, duty: Duty, tune: Tune) -> Verdict {
+  claim if result.faults.is_empty() { is_harmless(drive, duty, tune) }
+
+  swept = sweep.full_throttle(drive, duty, tune)
+  judge(swept, fuel.legs(drive, duty, tune), drive.scooter.engine.max_rpm, duty)
+}

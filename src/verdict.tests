@@ -1,0 +1,68 @@
+import ./drive { Scooter }
+import ./duty { Percent, Ride }
+import ./samples
+
+// The sample duty's ramp is 20%, up to 25 km/h.
+fn reading(kmh: Speed, rpm: Int = 9000, slip: Percent = 100, climb: Percent = 20) -> Reading {
+  Reading { kmh, ratio: 2.0, is_clutch_slipping: false, rpm, slip, climb }
+}
+
+fn faults_with(swept: Reading, ridden: Reading = reading(30)) -> List<Fault> {
+  duty = samples.duty()
+  leg = Leg { ride: duty.rides[0], reading: ridden, l_per_100km: 2.0 }
+  judge([reading(0), swept], [leg], 9000, duty).faults
+}
+
+test "a reading that's exactly on a limit passes, and one step past it doesn't" {
+  expect faults_with(reading(25)) == []
+  expect faults_with(reading(25, rpm: 9001)) == [:overspeeds]
+  expect faults_with(reading(25, slip: 100.1)) == [:slips]
+  expect faults_with(reading(25, climb: 19.9)) == [:cannot_climb]
+  expect faults_with(reading(25.01, climb: 19.9)) == []
+}
+
+test "a ride counts for slip and engine speed, but its part throttle says nothing of climbing" {
+  expect faults_with(reading(25), reading(10, 9001, 100.1, 0)) == [:slips, :overspeeds]
+}
+
+test "each fault comes from the tune that a mechanic would expect" {
+  drive = Drive(samples.scooter())
+  duty = samples.duty()
+  expect try_out(drive, duty, samples.tune(90)).faults == []
+  expect try_out(drive, duty, samples.tune(48)).faults == [:overspeeds]
+  expect try_out(drive, duty, samples.tune(180)).faults == [:cannot_climb]
+
+  oily = Drive(Scooter { ..samples.scooter(), belt_friction: 0.2 })
+  expect try_out(oily, duty, samples.tune(60)).faults == [:slips]
+
+  // A limp spring leaves the belt so slack that the rollers also shift up on the ramp.
+  limp = try_out(drive, duty, samples.tune(72, 5))
+  expect limp.faults == [:slips, :cannot_climb] and limp.least_climb.ratio < drive.lowest().ratio()
+
+  flyover = Ride { name: "flyover", share: 1.0, speed_kmh: 80, grade_percent: 8 }
+  expect try_out(drive, Duty { ..duty, rides: [flyover] }, samples.tune(90)).faults
+    == [:falls_behind]
+}
+
+type Grams = Int where 40 <= it <= 170
+type Preload = Int where 1 <= it <= 600
+
+test "a tune that passes is safe at speeds and throttles that weren't read" (
+  grams: Grams,
+  preload: Preload,
+) {
+  drive = Drive(samples.scooter())
+  tune = samples.tune(grams, preload)
+  if not try_out(drive, samples.duty(), tune).faults.is_empty() { return }
+
+  for step in 0..=300 {
+    kmh = F64(step) * 0.3
+    full = drive.settle(tune, kmh, :full)
+    half = drive.settle(tune, kmh, :for_thrust(full.thrust_n / 2.0))
+    expect max(full.rpm, half.rpm) <= 9000.0
+    expect max(full.grip.used, half.grip.used) <= 1.0
+    if kmh <= 25.0 {
+      expect full.thrust_n >= drive.scooter.chassis.resistance_n(kmh, 140.0, 20.0, 0.0)
+    }
+  }
+}
