@@ -12,7 +12,7 @@ pub data RampPoint { travel_mm: Travel, roller_radius_mm: Radius }
 
 pub type RampShape = List<RampPoint>
   where it.size >= 2 and it[0].travel_mm == 0, "needs two points or more, starting at travel_mm 0",
-    rises(it), "travel_mm and roller_radius_mm must both rise from point to point"
+    rises(it), "travel_mm and roller_radius_mm must both rise"
 
 fn rises(shape: [RampPoint]) -> Bool {
   every i in 1..shape.size {
