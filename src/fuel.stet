@@ -46,4 +46,5 @@ pub fn average(legs: [Leg]) -> Fuel? {
   rounded(liters / shares)
 }
 
-pub fn rounded(l_per_100km: F64) -> Fuel { Fuel.units(whole((l_per_100km * 1000.0).round())) }
+// It rounds up, so no figure is zero, and each has a km/L to go with it.
+pub fn rounded(l_per_100km: F64) -> Fuel { Fuel.units(whole((l_per_100km * 1000.0).ceil())) }

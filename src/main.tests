@@ -1,0 +1,61 @@
+// These tests run the real main on a simulated machine.
+import server/scenarios { CommandResult, run_command, start_command }
+
+const expected_show: Str = embed "../test/expected/show.txt"
+
+// Runs a test's commands on a machine that has this text in ojek.json.
+fn with_sheet(text: Str, scene: fn()) {
+  scenarios.run(main, autostart: false, files: [("ojek.json", text)], scene)
+}
+
+fn refused(message: Str) -> CommandResult {
+  CommandResult { exit_code: 2, stderr: "rollers: {message}\n" }
+}
+
+test "show prints a combination's verdict, speeds and rides" with scenarios {
+  with_sheet(sheet.example, () => {
+    expect run_command("show ojek.json --rollers 12,15 --spring standard --step 25")
+      == CommandResult { stdout: expected_show }
+  })
+}
+
+test "show says why a combination is rejected, and exits with 1" with scenarios {
+  with_sheet(sheet.example.replace(`"grade_percent": 6`, `"grade_percent": 16`), () => {
+    shown = run_command("show ojek.json --rollers 18 --spring soft")
+    expect shown.exit_code == 1
+    expect shown.stdout.contains("REJECTED: can't climb the ramp, can't keep up a ride\n")
+    expect shown.stdout.contains("Fuel       no figure\n")
+    expect shown.stdout.lines()
+      .any(line => line.starts_with("flyover") and line.ends_with("can't keep up"))
+  })
+}
+
+test "show refuses what can't be fitted from stock" with scenarios {
+  with_sheet(sheet.example, () => {
+    expect run_command("show ojek.json --spring soft --rollers 13")
+      == refused("no set of 13 g rollers is in stock")
+    expect run_command("show ojek.json --spring soft --rollers 12,12,15")
+      == refused("each weight must be spaced evenly around the pulley, and be there at least twice")
+    expect run_command("show ojek.json --spring soft --rollers 8,10,12,15")
+      == refused("4 weights can't be repeated to fill 6 slots")
+    expect run_command("show ojek.json --spring soft --rollers 12,")
+      == refused("--rollers takes weights from 0.1 to 1000 g, such as 12 or 12,13.5")
+    expect run_command("show ojek.json --spring red --rollers 12")
+      == refused("no spring is named red; the stock has soft, standard, 1500rpm, 2000rpm")
+  })
+}
+
+test "a missing or mistaken file is reported" with scenarios {
+  with_sheet("\{}", () => {
+    expect run_command("show nowhere --rollers 12 --spring soft")
+      == refused("nowhere: no such file or folder")
+    expect run_command("show ojek.json --rollers 12 --spring soft")
+      == refused("ojek.json: scooter: is needed")
+  })
+}
+
+test "example prints a file to start from" with scenarios {
+  with_sheet("", () => {
+    expect run_command("example") == CommandResult { stdout: sheet.example }
+  })
+}

@@ -1,0 +1,95 @@
+// Words the results for a mechanic.
+import unicode { Align }
+import ./fuel { Fuel, Leg }
+import ./ranking { Trial }
+import ./rollers { Fill }
+import ./sheet { Sheet }
+import ./sweep { Reading }
+import ./verdict { Verdict }
+
+// Describes one combination: its verdict, its readings at every `step_kmh`, and its rides.
+pub fn details(sheet: Sheet, trial: Trial, step_kmh: Int) -> Text {
+  require step_kmh > 0
+
+  tune = ranking.tune(trial.fill, trial.spring)
+  swept = sweep.full_throttle(sheet.drive, sheet.duty, tune)
+  shown = swept.filter(reading => {
+    reading.kmh.units % (100 * step_kmh) == 0 or reading.kmh.units == 100 * sheet.duty.top_speed_kmh
+  })
+
+  sections: List<Text> = [
+    summary(sheet, trial),
+    "At full throttle\n{speed_table(shown)}",
+    "On the typical rides\n{ride_table(fuel.legs(sheet.drive, sheet.duty, tune))}",
+  ]
+
+  sections.join("\n")
+}
+
+fn summary(sheet: Sheet, trial: Trial) -> Text {
+  found = trial.verdict
+  (rpm, slip, climb) = (found.most_rpm, found.most_slip, found.least_climb)
+  max_rpm = sheet.drive.scooter.engine.max_rpm
+  ramp = sheet.duty.climb
+  rows: List<List<Text>> = [
+    ["Rollers", "{fill_name(trial.fill)}, {plain(trial.fill.total_grams())} g in all"],
+    ["In order", trial.fill.slots.map(grams => plain(grams)).join(" ")],
+    ["Spring", trial.spring.name],
+    ["Verdict", if trial.passes() { "passes" } else { "REJECTED: {reasons(found)}" }],
+    ["Engine", "at most {rpm.rpm} rpm, at {plain(rpm.kmh)} km/h (limit {max_rpm})"],
+    ["Belt slip", "at most {slip.slip}% of its grip, at {plain(slip.kmh)} km/h (slips above 100%)"],
+    [
+      "Climb",
+      "at least {climb.climb}% with a passenger, up to {ramp.speed_kmh} km/h (needs {ramp.grade_percent}%)",
+    ],
+    [
+      "Fuel",
+      if found.fuel is some(used) {
+        "{used} L/100 km, or {km_per_liter(used)} km/L"
+      } else {
+        "no figure"
+      },
+    ],
+  ]
+
+  unicode.format_table(rows, [])
+}
+
+fn speed_table(readings: [Reading]) -> Text {
+  heading: List<Text> = ["km/h", "Ratio", "rpm", "Belt slip", "Climb"]
+  rows: List<List<Text>> = readings.map(reading => [
+    plain(reading.kmh),
+    reading.ratio.to_fixed(2),
+    "{reading.rpm}",
+    "{reading.slip}%",
+    "{reading.climb}%",
+    if reading.is_clutch_slipping { "clutch slipping" } else { "" },
+  ])
+
+  unicode.format_table([heading] + rows, [:right, :right, :right, :right, :right])
+}
+
+fn ride_table(legs: [Leg]) -> Text {
+  heading: List<Text> = ["Ride", "km/h", "Ratio", "rpm", "Belt slip", "L/100 km"]
+  rows: List<List<Text>> = legs.map(leg => [
+    leg.ride.name,
+    "{leg.ride.speed_kmh}",
+    leg.reading.ratio.to_fixed(2),
+    "{leg.reading.rpm}",
+    "{leg.reading.slip}%",
+    if leg.l_per_100km is some(used) { "{fuel.rounded(used)}" } else { "can't keep up" },
+  ])
+
+  unicode.format_table([heading] + rows, [:left, :right, :right, :right, :right, :right])
+}
+
+// Such as "3 x 12 g + 3 x 15 g".
+fn fill_name(fill: Fill) -> Text {
+  fill.weights()
+    .map(grams => "{fill.slots.count(each => each == grams)} x {plain(grams)} g")
+    .join(" + ")
+}
+
+fn reasons(found: Verdict) -> Text { found.faults.map(fault => fault.label).join(", ") }
+fn km_per_liter(used: Fuel) -> Text { (100.0 / F64(used)).to_fixed(1) }
+pub fn plain<D: Decimal>(number: D) -> Text { number.text().without_trailing_zeros() }
