@@ -2,7 +2,7 @@
 import cli
 import io
 import system
-import ./ranking { Trial }
+import ./ranking { Ranking, Trial }
 import ./report
 import ./rollers { Fill, Grams }
 import ./sheet { Sheet }
@@ -10,8 +10,14 @@ import ./variator { Hundredths }
 
 // Picks roller weights and a rear spring for a scooter's belt transmission.
 type Command =
+  | rank(file: cli.File, Rank)  // rank the stocked combinations by fuel use
   | show(file: cli.File, Show)  // show one combination at every speed
   | example                     // print a file to start from
+
+data Rank {
+  top: Positive = 10,  // how many to list
+  rejected: Bool,      // list the rejected ones too
+}
 
 data Show {
   rollers: Text,       // grams per roller, repeated around the pulley: 12, or 12,15 to alternate
@@ -22,6 +28,7 @@ data Show {
 type Positive = Int where 1 <= it <= 1_000_000
 
 Command is cli.Cli
+Rank is cli.Cli { top as "--top N" }
 
 Show is cli.Cli {
   rollers as "--rollers GRAMS", spring as "--spring NAME", step as "--step KMH"
@@ -33,6 +40,14 @@ data Mistake { message: Text }
 fn load(file: cli.File) -> Sheet {
   source = io.read(file.path()) catch e { fail Mistake { message: e.unquoted() } }
   sheet.parse(source) catch e { fail Mistake { message: "{file}: {e.message}" } }
+}
+
+fn rank(loaded: Sheet, options: Rank) -> Answer {
+  found = Ranking(loaded.drive, loaded.duty, loaded.stock)
+  Answer {
+    text: report.ranks(loaded, found, options.top, options.rejected),
+    is_rejected: found.ranked.is_empty(),
+  }
 }
 
 fn parse_grams(word: Str) -> Grams? { Grams.of(try Hundredths.read(word.trim())) }
@@ -71,6 +86,7 @@ fn show(loaded: Sheet, options: Show) -> Answer {
 
 fn run(command: Command) -> Answer {
   match command {
+    :rank(file, options) => rank(load(file), options)
     :show(file, options) => show(load(file), options)
     :example => Answer { text: sheet.example }
   }

@@ -1,6 +1,7 @@
 // These tests run the real main on a simulated machine.
 import server/scenarios { CommandResult, run_command, start_command }
 
+const expected_rank: Str = embed "../test/expected/rank.txt"
 const expected_show: Str = embed "../test/expected/show.txt"
 
 // Runs a test's commands on a machine that has this text in ojek.json.
@@ -10,6 +11,32 @@ fn with_sheet(text: Str, scene: fn()) {
 
 fn refused(message: Str) -> CommandResult {
   CommandResult { exit_code: 2, stderr: "rollers: {message}\n" }
+}
+
+test "rank lists the best combinations, and counts the rejected ones" with scenarios {
+  with_sheet(sheet.example, () => {
+    expect run_command("rank ojek.json --top 3") == CommandResult { stdout: expected_rank }
+  })
+}
+
+test "--rejected adds a line for each rejected combination" with scenarios {
+  with_sheet(sheet.example, () => {
+    printed = run_command("rank ojek.json --top 3 --rejected").stdout
+    added = (printed.strip_prefix(expected_rank + "\n") else panic("the ranking is first")).lines()
+    expect added.size == 1 + 22
+    expect added[22].words().list().join(" ")
+      == "6 x 8 g 48 2000rpm 9213 74.2% 28.3% overspeeds the engine"
+  })
+}
+
+test "if nothing passes, rank recommends nothing, lists why and exits with 1" with scenarios {
+  with_sheet(sheet.example.replace(`"grade_percent": 22`, `"grade_percent": 40`), () => {
+    ranked = run_command("rank ojek.json")
+    expect ranked.exit_code == 1
+    expect ranked.stdout.starts_with("0 of 76 combinations passed.\n")
+    expect not ranked.stdout.contains("km/L")
+    expect ranked.stdout.count("can't climb the ramp") == 1 + 76
+  })
 }
 
 test "show prints a combination's verdict, speeds and rides" with scenarios {

@@ -1,11 +1,73 @@
 // Words the results for a mechanic.
 import unicode { Align }
 import ./fuel { Fuel, Leg }
-import ./ranking { Trial }
+import ./ranking { Ranking, Trial }
 import ./rollers { Fill }
 import ./sheet { Sheet }
 import ./sweep { Reading }
-import ./verdict { Verdict }
+import ./verdict { Fault, Verdict }
+
+// Lists the best `top` combinations, and counts the reasons for which others were rejected. Those
+// are listed too if they're asked for, or if nothing passed.
+pub fn ranks(sheet: Sheet, found: Ranking, top: Size, lists_rejected: Bool) -> Text {
+  ramp = sheet.duty.climb
+  var sections: List<Text> = [
+    "{found.ranked.size} of {found.trials.size.with_noun("combination", "combinations")} passed.\n"
+      + "Limits: {sheet.drive.scooter.engine.max_rpm} rpm, 100% belt slip, and a {ramp.grade_percent}% climb "
+      + "at up to {ramp.speed_kmh} km/h with a passenger.\n",
+  ]
+
+  if found.ranked.size > 0 { sections.push(rank_table(found.ranked.first_items(top))) }
+
+  rejected = found.trials.filter(trial => not trial.passes())
+  if rejected.size > 0 {
+    sections.push("Reasons for rejecting {rejected.size}\n{reason_table(rejected)}")
+  }
+
+  if rejected.size > 0 and (lists_rejected or found.ranked.is_empty()) {
+    sections.push(rejected_table(rejected))
+  }
+
+  sections.join("\n")
+}
+
+const trial_heading: List<Text> = ["Rollers", "Total g", "Spring", "Peak rpm", "Belt slip", "Climb"]
+const trial_alignments: List<Align> = [:left, :right, :left, :right, :right, :right]
+
+fn trial_cells(trial: Trial) -> List<Text> {
+  [
+    fill_name(trial.fill),
+    plain(trial.fill.total_grams()),
+    trial.spring.name,
+    "{trial.verdict.most_rpm.rpm}",
+    "{trial.verdict.most_slip.slip}%",
+    "{trial.verdict.least_climb.climb}%",
+  ]
+}
+
+fn rank_table(ranked: [Trial]) -> Text {
+  var rows: List<List<Text>> = [["#", "L/100 km", "km/L"] + trial_heading]
+  for at, trial in ranked {
+    rows.push(["{at + 1}", "{trial.fuel()}", km_per_liter(trial.fuel())] + trial_cells(trial))
+  }
+
+  unicode.format_table(rows, [:right, :right, :right] + trial_alignments)
+}
+
+fn reason_table(rejected: [Trial]) -> Text {
+  var rows = List<List<Text>>()
+  for fault in Fault.all {
+    count = rejected.count(trial => trial.verdict.faults.has(fault))
+    if count > 0 { rows.push([fault.label, "{count}"]) }
+  }
+
+  unicode.format_table(rows, [:left, :right])
+}
+
+fn rejected_table(rejected: [Trial]) -> Text {
+  rows = rejected.map(trial => trial_cells(trial) + [reasons(trial.verdict)])
+  unicode.format_table([trial_heading + ["Rejected because it"]] + rows, trial_alignments)
+}
 
 // Describes one combination: its verdict, its readings at every `step_kmh`, and its rides.
 pub fn details(sheet: Sheet, trial: Trial, step_kmh: Int) -> Text {
