@@ -11,8 +11,9 @@ import ./verdict { Fault, Verdict }
 // are listed too if they're asked for, or if nothing passed.
 pub fn ranks(sheet: Sheet, found: Ranking, top: Size, lists_rejected: Bool) -> Text {
   ramp = sheet.duty.climb
+  tried = found.trials.size.with_noun("combination", "combinations")
   var sections: List<Text> = [
-    "{found.ranked.size} of {found.trials.size.with_noun("combination", "combinations")} passed.\n"
+    "{found.ranked.size.with_commas()} of {tried} passed.\n"
       + "Limits: {sheet.drive.scooter.engine.max_rpm} rpm, 100% belt slip, and a {ramp.grade_percent}% climb "
       + "at up to {ramp.speed_kmh} km/h with a passenger.\n",
   ]
@@ -21,7 +22,7 @@ pub fn ranks(sheet: Sheet, found: Ranking, top: Size, lists_rejected: Bool) -> T
 
   rejected = found.trials.filter(trial => not trial.passes())
   if rejected.size > 0 {
-    sections.push("Reasons for rejecting {rejected.size}\n{reason_table(rejected)}")
+    sections.push("Reasons for rejecting {rejected.size.with_commas()}\n{reason_table(rejected)}")
   }
 
   if rejected.size > 0 and (lists_rejected or found.ranked.is_empty()) {
@@ -58,7 +59,7 @@ fn reason_table(rejected: [Trial]) -> Text {
   var rows = List<List<Text>>()
   for fault in Fault.all {
     count = rejected.count(trial => trial.verdict.faults.has(fault))
-    if count > 0 { rows.push([fault.label, "{count}"]) }
+    if count > 0 { rows.push([fault.label, count.with_commas()]) }
   }
 
   unicode.format_table(rows, [:left, :right])

@@ -1,0 +1,52 @@
+#!/bin/sh
+# Runs the built program, $PROGRAM, as a mechanic would. It starts in an empty folder.
+set -eu
+
+# Runs the program, saves what it prints in the files out and err, and checks its exit code.
+expect_exit() {
+  wanted=$1
+  shift
+  code=0
+  "$PROGRAM" "$@" > out 2> err || code=$?
+  [ "$code" = "$wanted" ] || { echo "$*: exited with $code, not $wanted: $(cat err)"; exit 1; }
+}
+
+expect_line() {
+  grep -qE -- "$2" "$1" || { echo "no line of $1 matches '$2':"; cat "$1"; exit 1; }
+}
+
+expect_exit 0 example
+mv out ojek.json
+
+# The first in the ranking has the same figures when it's shown by itself.
+expect_exit 0 rank ojek.json
+expect_line out '^ 1 +2\.049 .* 6 x 18 g +108 +1500rpm '
+expect_exit 0 show ojek.json --rollers 18 --spring 1500rpm
+expect_line out '^Fuel +2\.049 '
+
+expect_exit 1 show ojek.json --rollers 8 --spring 2000rpm
+expect_line out 'REJECTED: overspeeds the engine$'
+expect_exit 2 rank missing.json
+expect_line err 'no such file'
+
+if [ -w /dev/full ]; then
+  code=0
+  "$PROGRAM" rank ojek.json > /dev/full 2> err || code=$?
+  [ "$code" = 3 ] || { echo "a full disk gave exit code $code, not 3"; exit 1; }
+fi
+
+# A wholesaler's stock: every quarter gram from 5 to 30, and 24 springs, in a 12-slot variator.
+awk '
+  /"slots"/ { sub(/6/, "12") }
+  { print }
+  /"rollers": \[/ {
+    for (quarters = 20; quarters <= 120; quarters++)
+      printf "{\"grams\": %d.%02d, \"sets\": 1},\n", quarters / 4, quarters % 4 * 25
+  }
+  /"springs": \[/ {
+    for (n = 1; n <= 20; n++)
+      printf "{\"name\": \"s%d\", \"preload_n\": %d, \"rate_n_per_mm\": 8},\n", n, 200 + 20 * n
+  }
+' ojek.json > large.json
+expect_exit 0 rank large.json
+expect_line out '^2,688 of 14,280 combinations passed'
