@@ -79,3 +79,17 @@ test "a belt that doesn't fit is refused" {
   scooter.pulleys.belt_length_mm = 800.0
   expect Drive(scooter) fails :belt_too_long
 }
+
+// The figures come from a separate calculation, which shares no code with this one and solves each
+// equation by bisection.
+test "the whole balance matches figures that were worked out separately" {
+  (kmh, ratio, rpm, used, thrust_n) = each(
+    (30.0, 2.05576, 6543.69, 0.59492, 595.42),
+    (50.0, 1.35543, 7190.77, 0.51698, 379.63),
+    (80.0, 0.93487, 7935.38, 0.43157, 240.22),
+  )
+
+  state = Drive(samples.scooter()).settle(tune(78.0), kmh, :full)
+  expect state.gear.ratio().is_near(ratio, 1e-5) and state.rpm.is_near(rpm, 0.02)
+  expect state.grip.used.is_near(used, 1e-5) and state.thrust_n.is_near(thrust_n, 0.01)
+}

@@ -1,4 +1,6 @@
-import ./drive { Scooter }
+import ./belt { Friction }
+import ./chassis { Chassis }
+import ./drive { Newtons, Scooter, SpringRate, TorqueCam }
 import ./duty { Percent, Ride }
 import ./samples
 
@@ -65,4 +67,21 @@ test "a tune that passes is safe at speeds and throttles that weren't read" (
       expect full.thrust_n >= drive.scooter.chassis.resistance_n(kmh, 140.0, 20.0, 0.0)
     }
   }
+}
+
+type AnyGrams = F64 where 0.2 <= it <= 100_000.0
+
+test "figures from anywhere in their ranges get a verdict, however absurd they are" (
+  chassis: Chassis,
+  torque_cam: TorqueCam,
+  belt_friction: Friction,
+  roller_grams: AnyGrams,
+  preload_n: Newtons,
+  rate_n_per_mm: SpringRate,
+) {
+  drive = Drive(Scooter { ..samples.scooter(), chassis, torque_cam, belt_friction })
+  found = try_out(drive, samples.duty(), Tune { roller_grams, preload_n, rate_n_per_mm })
+  expect found.most_rpm.rpm > 0 and found.most_slip.slip > 0
+  expect -100 <= found.least_climb.climb <= 100
+  if found.fuel is some(used) { expect used > 0 }
 }
