@@ -3,6 +3,7 @@
 ## Open questions
 - **What is a "full set"?** Taken as one roller for every slot of the variator, all of one weight. The stock counts sets, no slot is ever left empty, and a mix opens one set of each of its weights.
 - **Is four of one weight and two of another "spaced evenly"?** Taken as no. It balances, but the four aren't equally far apart. So six slots hold 6, 3 + 3 or 2 + 2 + 2.
+- **How many weights may be mixed?** `rank` tries up to three, which is every even mix for six slots. A variator with eight or more could take four, and only `show` accepts those.
 - **What about a combination that passes the three checks, but can't keep up one of the typical rides?** It has no fuel figure to be ranked by, and charging it for a slower ride would reward it for being weak. So it's rejected too, with that reason.
 - **Does the scooter get a run at the ramp?** Taken as no. It has to pull away from rest on the ramp, and reach the speed that's stated for it.
 - **Up to what speed must the engine and belt be safe?** Up to a top speed that the mechanic states, even if it takes a downhill to get there.
@@ -11,6 +12,20 @@
 1. A combination that slips the belt, overspeeds the engine or can't climb the ramp with a passenger is never recommended.
 2. No combination is rejected without a reason that's true of it.
 3. Every slot has a roller that's in stock, and each weight is spaced evenly around the pulley.
-4. The ranking runs from least fuel to most, and no stocked combination that would beat the first is missed.
+4. The ranking runs from least fuel to most, and no stocked combination of up to three weights that would beat the first is missed.
 5. At every speed, the ratio is one that the belt's length allows, and there the rollers and the rear spring balance, unless the pulley is against a stop.
 6. Rounding never makes a combination look safer than it is.
+
+## Other rules
+- Fills with the same total weight behave alike, so `rank` tries and counts just one of them: the one that opens the fewest sets, and then has the closest weights.
+- On equal fuel, to 0.001 L/100 km, the better climber comes first. After that it's the stock's order of springs, and then the lighter rollers.
+- A figure that's exactly on its limit passes. Engine speed, slip and fuel are rounded up, and climb is rounded down. Climb stops at 100%, up or down.
+- Readings are taken at every whole km/h and on each ride. More are taken, down to 0.01 km/h, at the engine curve's points in the lowest gear, where the shift begins, and where an overspeed could hide. So a peak that's under the limit may be a little higher than is shown.
+- If the forces balance in several gears, the lowest is used, as when gathering speed.
+- The shift ends at the first of the ramp's end, the front pulley's rim and the rear pulley's hub. A belt that would hang slack, or couldn't shift at all, is a mistake in the file.
+- The clutch is behind the belt, so rollers that shift up at rest drag the engine below `clutch_rpm`.
+- Below its curve, the engine's torque fades to nothing. Above it, the torque holds, with no limiter.
+- A descent that needs no throttle burns the no-load fuel flow.
+- The file is JSON that may have comments. An unknown name is a mistake, and so is a figure outside a range that's far wider than any scooter needs. The message gives the range.
+- Roller weights and the ramp shape take two decimal places, grades one, and speeds none. A weight may be listed twice, but two springs can't share a name.
+- If nothing passes, `rank` lists every rejected combination without being asked.
