@@ -79,6 +79,8 @@ pub fn Ranking.new(drive: Drive, duty: Duty, stock: Stock) -> Ranking {
     verdict.is_harmless(drive, duty, tune(trial.fill, trial.spring))
   }
 
+  claim identical(result.ranked, rank(result.trials))
+
   // Nothing that passed uses less fuel than the first.
   claim every trial in result.trials {
     if trial.passes() {
