@@ -1,3 +1,4 @@
+import ./reference
 import ./samples
 import ./variator { RampPoint }
 
@@ -92,4 +93,18 @@ test "the whole balance matches figures that were worked out separately" {
   state = Drive(samples.scooter()).settle(tune(78.0), kmh, :full)
   expect state.gear.ratio().is_near(ratio, 1e-5) and state.rpm.is_near(rpm, 0.02)
   expect state.grip.used.is_near(used, 1e-5) and state.thrust_n.is_near(thrust_n, 0.01)
+}
+
+test "at any throttle, it settles where the plain solver does" {
+  scooter = samples.scooter()
+  tried = each(tune(54.0, 450.0), tune(78.0), tune(120.0, 130.0))
+  kmh: F64 = each(5.0, 20.0, 35.0, 50.0, 80.0)
+  thrust_n: F64? = each(-50.0, 60.0, 150.0, 300.0, none)
+
+  throttle: Throttle = if thrust_n is some(newtons) { :for_thrust(newtons) } else { :full }
+  state = Drive(scooter).settle(tried, kmh, throttle)
+  plain = reference.settled(scooter, tried, kmh, thrust_n)
+  expect state.gear.ratio().is_near(plain.ratio, 1e-5) and state.rpm.is_near(plain.rpm, 0.02)
+  expect state.grip.used.is_near(plain.grip_used, 1e-5)
+  expect state.thrust_n.is_near(plain.thrust_n, 0.01)
 }

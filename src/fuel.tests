@@ -1,3 +1,4 @@
+import ./reference
 import ./samples
 
 fn fuel_for(ride: Ride, grams: Int = 90) -> F64? {
@@ -31,4 +32,25 @@ test "rides are averaged by distance, unless one can't be kept up" {
 
   both[1].l_per_100km = fuel_for(Ride { ..cruise, grade_percent: 30 })
   expect average(both) is none
+}
+
+test "rides at part throttle, partway through the shift, match the plain solver" {
+  scooter = samples.scooter()
+  drive = Drive(scooter)
+  tune = samples.tune(each(66, 90, 108), each(200, 330))
+  ride = each(
+    cruise,
+    Ride { ..cruise, speed_kmh: 55, load_kg: 70.0, grade_percent: 1.5 },
+    Ride { ..cruise, speed_kmh: 30, load_kg: 70.0, acceleration_m_s2: 0.8 },
+    Ride { ..cruise, speed_kmh: 35, grade_percent: -9 },
+  )
+
+  found = leg(drive, samples.duty(), tune, ride)
+  expect drive.highest().ratio() < found.reading.ratio < drive.lowest().ratio()
+
+  kmh = F64(ride.speed_kmh)
+  plain =
+    reference.settled(scooter, tune, kmh, reference.road_load_n(scooter, samples.duty(), ride))
+  expect found.reading.ratio.is_near(plain.ratio, 1e-5)
+  expect found.l_per_100km is some(used) and used.is_near(plain.l_per_h / kmh * 100.0, 1e-4)
 }

@@ -1,5 +1,7 @@
+import ./reference
 import ./rollers { Grams }
 import ./samples
+import ./sheet
 
 const springs: Springs = [
   Spring { name: "standard", preload_n: 330.0, rate_n_per_mm: 8.0 },
@@ -51,4 +53,21 @@ test "on equal fuel the better climber is first, and after that the order is kep
 
   expect rank(trials).map(trial => trial.fill.total_grams()) == [90, 84, 96]
   expect rank([]).is_empty()
+}
+
+test "the example is ranked by the fuel that the plain solver gives each combination" {
+  example = sheet.parse(sheet.example)
+  ranked = Ranking(example.drive, example.duty, example.stock).ranked
+  expect ranked.size == 54
+  for trial in ranked {
+    own = Tune {
+      roller_grams: trial.fill.slots.sum(grams => F64(grams)),
+      preload_n: trial.spring.preload_n,
+      rate_n_per_mm: trial.spring.rate_n_per_mm,
+    }
+
+    // The figure is rounded up, and the gear is only found to a millionth of the travel.
+    expect reference.l_per_100km(example.drive.scooter, example.duty, own) is some(plain)
+      and -1e-5 < F64(trial.fuel()) - plain < 0.001 + 1e-5
+  }
 }
