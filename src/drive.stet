@@ -5,8 +5,8 @@ import ./engine { Engine }
 import ./pulleys { Gear, Millimeters, Pulleys }
 import ./variator { Ramp, Variator }
 
-// The shift is searched in this many steps, and then the step with the balance is halved until
-// it's under a millionth of the travel.
+// The shift is searched in at least this many steps, and then the step with the balance is halved
+// until it's under a millionth of the travel.
 const search_steps = 32
 const halvings = 16
 
@@ -52,7 +52,8 @@ pub type Drive {
   ramp: Ramp,
   belt: Belt,
   cam_n_per_nm: F64,
-  gears: List<Gear>,  // From the lowest to the highest, in equal steps of travel.
+  gears: List<Gear>,  // From the lowest to the highest.
+  sharp_rpms: List<F64>,
 }
 
 pub fn Drive.new(scooter: Scooter) -> Drive {
@@ -67,33 +68,57 @@ pub fn Drive.new(scooter: Scooter) -> Drive {
     belt: Belt(scooter.pulleys, scooter.belt_friction),
     // Half of the torque passes through the sliding face, and so through the cam.
     cam_n_per_nm: 0.5 / (cam.radius_mm / 1000.0 * cam.degrees.to_radians().tan()),
-    gears: List.filled_by(search_steps + 1, step => {
-      scooter.pulleys.gear(max_travel_mm * F64(step) / F64(search_steps))
-    }),
+    gears: searched_travels(ramp, max_travel_mm).map(travel_mm => scooter.pulleys.gear(travel_mm)),
+    sharp_rpms: scooter.engine.sharp_rpms(),
   }
 }
 
+// Equal steps alone could pass over a weak spot on the ramp, where the pulley sticks.
+fn searched_travels(ramp: Ramp, max_travel_mm: F64) -> List<F64> {
+  steps = List.filled_by(search_steps + 1, step => max_travel_mm * F64(step) / F64(search_steps))
+  corners = ramp.corners_mm().filter(travel_mm => travel_mm < max_travel_mm)
+  (steps + corners).sorted_by(travel_mm => travel_mm)
+}
+
 pub fn Drive.lowest(self) -> Gear { @gears[0] }
-pub fn Drive.highest(self) -> Gear { @gears[search_steps] }
+pub fn Drive.highest(self) -> Gear { @gears[@gears.size - 1] }
 
 // Returns where the transmission settles. If the forces balance in several gears, that's the
 // lowest, which is the one that a scooter gathering speed comes to first.
 pub fn Drive.settle(self, tune: Tune, kmh: F64, throttle: Throttle) -> State {
-  step = @gears.find_where(gear => not @state(gear, tune, kmh, throttle).is_shifting_up())
-    else return @state(@highest(), tune, kmh, throttle)
-  if step == 0 { return @state(@lowest(), tune, kmh, throttle) }
+  var low = @state(@lowest(), tune, kmh, throttle)
+  if not low.is_shifting_up() { return low }
 
-  var low_mm = @gears[step - 1].travel_mm, high = @gears[step]
-  for _ in 0..halvings {
-    middle = @scooter.pulleys.gear((low_mm + high.travel_mm) / 2.0)
-    if @state(middle, tune, kmh, throttle).is_shifting_up() {
-      low_mm = middle.travel_mm
-    } else {
-      high = middle
+  for gear in @gears[1..] {
+    high = @state(gear, tune, kmh, throttle)
+
+    // The pulley can also stick within a step, where the engine's torque turns or changes fast.
+    for rpm in reverse @sharp_rpms {
+      if not (high.rpm < rpm < low.rpm) { continue }
+      share = (low.rpm / rpm).ln() / (low.rpm / high.rpm).ln()
+      travel_mm = low.gear.travel_mm + share * (high.gear.travel_mm - low.gear.travel_mm)
+      within = @state(@scooter.pulleys.gear(travel_mm), tune, kmh, throttle)
+      if not within.is_shifting_up() { return @balance(low.gear, within, tune, kmh, throttle) }
+      low = within
     }
+
+    if not high.is_shifting_up() { return @balance(low.gear, high, tune, kmh, throttle) }
+    low = high
   }
 
-  @state(high, tune, kmh, throttle)
+  low
+}
+
+// Halves the step between a gear that the rollers leave and one that they don't.
+fn Drive.balance(self, left: Gear, held: State, tune: Tune, kmh: F64, throttle: Throttle) -> State {
+  var low_mm = left.travel_mm, high = held
+  for _ in 0..halvings {
+    middle_mm = (low_mm + high.gear.travel_mm) / 2.0
+    middle = @state(@scooter.pulleys.gear(middle_mm), tune, kmh, throttle)
+    if middle.is_shifting_up() { low_mm = middle_mm } else { high = middle }
+  }
+
+  high
 }
 
 // The forces with the pulleys held in this gear, whether or not they balance.

@@ -108,3 +108,53 @@ test "at any throttle, it settles where the plain solver does" {
   expect state.grip.used.is_near(plain.grip_used, 1e-5)
   expect state.thrust_n.is_near(plain.thrust_n, 0.01)
 }
+
+// The ramp has a short flat spot at 3 mm, which lies between two of the search's equal steps.
+test "the pulley sticks at a flat spot on the ramp, however short it is" {
+  var scooter = samples.scooter()
+  scooter.variator.ramp_shape = [
+    RampPoint { travel_mm: 0, roller_radius_mm: 28 },
+    RampPoint { travel_mm: 2.85, roller_radius_mm: 32.5 },
+    RampPoint { travel_mm: 2.95, roller_radius_mm: 32.65 },
+    RampPoint { travel_mm: 3.05, roller_radius_mm: 32.7 },
+    RampPoint { travel_mm: 3.15, roller_radius_mm: 32.85 },
+    RampPoint { travel_mm: 13, roller_radius_mm: 44 },
+  ]
+
+  expect reference.held(scooter, tune(78.0), 40.0, none, 3.0).excess < 0.0
+  expect 2.9 < Drive(scooter).settle(tune(78.0), 40.0, :full).gear.travel_mm < 3.0
+}
+
+test "the pulley sticks at a narrow peak or dip in the engine's torque, or on a cliff" {
+  (seed, kmh, travel_mm) = each((653, 48.0, 2.34), (2061, 52.0, 4.54), (6212, 52.0, 6.65))
+  rig = samples.rig(u64(seed))
+  expect reference.held(rig.scooter, rig.tune, kmh, none, travel_mm).excess < 0.0
+  expect Drive(rig.scooter).settle(rig.tune, kmh, :full).gear.travel_mm < travel_mm
+}
+
+test "on any scooter, the plain solver's forces balance in its gear, and in no lower one" (
+  seed: u64,
+  kmh: Kmh,
+  thrust: Thrust?,
+) {
+  rig = samples.rig(seed)
+  wanted_n = thrust.map(newtons => F64(newtons))
+  throttle: Throttle = if wanted_n is some(newtons) { :for_thrust(newtons) } else { :full }
+  state = Drive(rig.scooter).settle(rig.tune, F64(kmh), throttle)
+  travel_mm = state.gear.travel_mm
+  last_mm = reference.last_travel_mm(rig.scooter)
+  expect 0.0 <= travel_mm <= last_mm + 1e-6
+
+  plain = reference.held(rig.scooter, rig.tune, F64(kmh), wanted_n, travel_mm)
+  expect state.gear.ratio().is_near(plain.ratio, 1e-8) and state.rpm.is_near(plain.rpm, 1e-4)
+  expect state.grip.used.is_near(plain.grip_used, 1e-8)
+  expect state.thrust_n.is_near(plain.thrust_n, 1e-5)
+  if travel_mm < last_mm - 1e-6 { expect plain.excess < 1e-4 }
+  if travel_mm == 0.0 { return }
+
+  expect plain.excess > -1e-4
+  for step in 0..100 {
+    lower_mm = travel_mm * F64(step) / 100.0
+    expect reference.held(rig.scooter, rig.tune, F64(kmh), wanted_n, lower_mm).excess > -1e-4
+  }
+}

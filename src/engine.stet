@@ -35,6 +35,20 @@ pub fn Engine.full_torque_nm(self, rpm: F64) -> F64 {
   @measured(rpm, point => point.torque_nm)
 }
 
+// The speeds at which a search has to look, in order: each point of the curve, and several more
+// along a cliff, which is where the torque changes over three times as fast as the speed.
+pub fn Engine.sharp_rpms(self) -> List<F64> {
+  var rpms: List<F64> = [F64(@curve[0].rpm)]
+  for i in 1..@curve.size {
+    (from, to) = (F64(@curve[i - 1].rpm), F64(@curve[i].rpm))
+    change = (@curve[i].torque_nm / @curve[i - 1].torque_nm).ln().abs()
+    pieces = if change > 3.0 * (to / from).ln() { 8 } else { 1 }
+    for piece in 1..=pieces { rpms.push(from + (to - from) * F64(piece) / F64(pieces)) }
+  }
+
+  rpms
+}
+
 // At one engine speed, fuel flow rises in a straight line with torque. This is the Willans line.
 pub fn Engine.fuel_l_per_h(self, rpm: F64, torque_nm: F64) -> F64 {
   no_load = @measured(rpm, point => point.no_load_l_per_h)

@@ -1,10 +1,11 @@
-// A 110 cc scooter for the tests to share.
+// A 110 cc scooter for the tests to share, and others that are drawn at random.
+import random
 import ./chassis { Chassis }
 import ./drive { Scooter, TorqueCam, Tune }
 import ./duty { Climb, Duty, Ride }
 import ./engine { Engine, Point }
 import ./pulleys { Pulley, Pulleys }
-import ./variator { RampPoint, Variator }
+import ./variator { Hundredths, RampPoint, Variator }
 
 pub fn scooter() -> Scooter {
   Scooter {
@@ -63,4 +64,72 @@ pub fn duty() -> Duty {
 
 pub fn tune(roller_grams: Int, preload_n: Int = 330) -> Tune {
   Tune { roller_grams: F64(roller_grams), preload_n: F64(preload_n), rate_n_per_mm: 8.0 }
+}
+
+pub data Rig { scooter: Scooter, duty: Duty, tune: Tune }
+
+// Changes nearly every figure of the sample. Half of the torque curves are jagged, and half of the
+// ramps are lumpy enough for the pulley to stick and then snap shut.
+pub fn rig(seed: u64) -> Rig {
+  var rng = random.new(seed), varied = scooter(), asked = duty()
+  varied.engine = Engine {
+    clutch_rpm: rng.between(2500, 5500),
+    max_rpm: rng.between(7000, 9500),
+    curve: drawn_curve(edit rng),
+  }
+
+  varied.variator.ramp_shape = drawn_ramp(edit rng)
+  varied.pulleys.groove_degrees = drawn(edit rng, 24.0, 34.0)
+  varied.pulleys.belt_length_mm = drawn(edit rng, 735.0, 769.0)
+  varied.belt_friction = drawn(edit rng, 0.22, 0.5)
+  varied.torque_cam.degrees = drawn(edit rng, 30.0, 70.0)
+  varied.chassis.wheel_diameter_mm = drawn(edit rng, 400.0, 600.0)
+  varied.chassis.final_drive = drawn(edit rng, 7.0, 14.0)
+  varied.chassis.drag_area_m2 = drawn(edit rng, 0.3, 0.9)
+  asked.top_speed_kmh = rng.between(45, 90)
+  asked.climb.speed_kmh = rng.between(5, 45)
+
+  tried = Tune {
+    roller_grams: drawn(edit rng, 40.0, 150.0),
+    preload_n: drawn(edit rng, 50.0, 600.0),
+    rate_n_per_mm: drawn(edit rng, 0.0, 14.0),
+  }
+
+  Rig { scooter: varied, duty: asked, tune: tried }
+}
+
+fn drawn(edit rng: random.Rng, low: F64, high: F64) -> F64 { low + (high - low) * rng.float() }
+
+fn drawn_curve(edit rng: random.Rng) -> List<Point> {
+  roughness = if rng.chance(0.5) { 0.2 } else { 0.01 }
+  var curve = List<Point>(), rpm = 2000
+  loop {
+    smooth_nm = 9.3 - 2.5e-7 * F64(rpm - 6000).powi(2)
+    curve.push(Point {
+      rpm,
+      torque_nm: smooth_nm * (1.0 + drawn(edit rng, -roughness, roughness)),
+      full_throttle_l_per_h: F64(rpm) / 3000.0,
+      no_load_l_per_h: F64(rpm) / 12_000.0,
+    })
+
+    if rpm >= 9500 { return curve }
+    rpm += rng.between(250, 1500)
+  }
+}
+
+fn drawn_ramp(edit rng: random.Rng) -> List<RampPoint> {
+  roughness = if rng.chance(0.5) { 0.6 } else { 0.05 }
+  var shape = List<RampPoint>(), travel = 0, radius = 2800  // In hundredths of a millimeter.
+  loop {
+    shape.push(RampPoint {
+      travel_mm: Hundredths.units(travel),
+      roller_radius_mm: Hundredths.units(radius),
+    })
+
+    if travel >= 1100 { return shape }
+    slope = (1.7 - F64(travel) / 1200.0) * (1.0 + drawn(edit rng, -roughness, roughness))
+    run = rng.between(50, 400)
+    travel += run
+    radius += (F64(run) * slope).to_int() else panic("it's a few hundred")
+  }
 }

@@ -45,6 +45,9 @@ pub fn Ramp.new(shape: RampShape) -> Ramp {
 // The travel at which the rollers reach the end of their ramps.
 pub fn Ramp.max_travel_mm(self) -> F64 { F64(@shape[@shape.size - 1].travel_mm) }
 
+// The travels at which the leverage turns a corner. It's weakest at one of these.
+pub fn Ramp.corners_mm(self) -> List<F64> { @leverage.map(point => point.travel_mm) }
+
 // The force with which rollers of this total weight close the pulley. The work that they do in
 // flying outward is the work done on the pulley.
 pub fn Ramp.force_n(self, travel_mm: F64, grams: F64, rpm: F64) -> F64 {
