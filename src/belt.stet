@@ -26,13 +26,18 @@ pub fn Belt.new(pulleys: Pulleys, friction: Friction) -> Belt {
 // the belt's two runs.
 pub fn Belt.grip(self, gear: Gear, clamp_n: F64, pull_n: F64) -> Grip {
   rear_sum = clamp_n * @wedge
-  max_pull_n = rear_sum / @rear_sum_at_slip(gear)
+  max_pull_n = @max_pull_n(gear, clamp_n)
   carried_n = min(pull_n, max_pull_n)
 
   slack_n = @slack_tension_n(gear, rear_sum, carried_n)
   idle_arc = gear.front_wrap - @creep_arc(slack_n, carried_n)
   front_sum = (slack_n + carried_n) * idle_arc + carried_n / @groove_friction
   Grip { front_force_n: front_sum / @wedge, used: pull_n / max_pull_n }
+}
+
+// The most that it carries without slipping. For one squeeze, it's least in the lowest gear.
+pub fn Belt.max_pull_n(self, gear: Gear, clamp_n: F64) -> F64 {
+  clamp_n * @wedge / @rear_sum_at_slip(gear)
 }
 
 fn Belt.creep_arc(self, slack_n: F64, pull_n: F64) -> F64 {

@@ -30,6 +30,8 @@ pub data Scooter {
 // The parts that a mechanic swaps. The preload is the spring's push with the rear pulley shut.
 pub data Tune { roller_grams: F64, preload_n: Newtons, rate_n_per_mm: SpringRate }
 
+fn Tune.spring_n(self, gear: Gear) -> F64 { @preload_n + @rate_n_per_mm * gear.rear_travel_mm }
+
 pub type Throttle = full | for_thrust(newtons: F64)
 
 // The transmission at one road speed, in one gear.
@@ -121,6 +123,27 @@ fn Drive.balance(self, left: Gear, held: State, tune: Tune, kmh: F64, throttle: 
   high
 }
 
+pub data Extremes { most_rpm: F64, most_grip_used: F64, least_thrust_n: F64 }
+
+// The worst that full throttle could give at any speed between these two states, as long as the
+// gear stays between theirs. Each factor is taken from whichever end is worse for it.
+pub fn Drive.extremes(self, tune: Tune, slower: State, faster: State) -> Extremes {
+  is_rising = slower.gear.travel_mm <= faster.gear.travel_mm
+  (low, high) = if is_rising { (slower.gear, faster.gear) } else { (faster.gear, slower.gear) }
+  least_rpm = slower.rpm * (high.ratio() / slower.gear.ratio())
+  most_rpm = faster.rpm * (low.ratio() / faster.gear.ratio())
+  (least_nm, most_nm) = @scooter.engine.torque_range_nm(least_rpm, most_rpm)
+
+  // More torque always uses more of the grip, since only the cam's part of the squeeze grows too.
+  cam_n = @cam_n_per_nm * most_nm * high.rear_radius_mm / low.front_radius_mm
+  pull_n = most_nm / (low.front_radius_mm / 1000.0)
+  Extremes {
+    most_rpm,
+    most_grip_used: pull_n / @belt.max_pull_n(low, tune.spring_n(low) + cam_n),
+    least_thrust_n: least_nm * @scooter.chassis.thrust_per_nm() * high.ratio(),
+  }
+}
+
 // The forces with the pulleys held in this gear, whether or not they balance.
 fn Drive.state(self, gear: Gear, tune: Tune, kmh: F64, throttle: Throttle) -> State {
   engine = @scooter.engine
@@ -140,8 +163,7 @@ fn Drive.state(self, gear: Gear, tune: Tune, kmh: F64, throttle: Throttle) -> St
   }
 
   torque_nm = min(wanted_nm, full_nm)
-  spring_n = tune.preload_n + tune.rate_n_per_mm * gear.rear_travel_mm
-  clamp_n = spring_n + @cam_n_per_nm * torque_nm * gear.ratio()
+  clamp_n = tune.spring_n(gear) + @cam_n_per_nm * torque_nm * gear.ratio()
   State {
     gear,
     rpm,

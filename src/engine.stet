@@ -35,6 +35,20 @@ pub fn Engine.full_torque_nm(self, rpm: F64) -> F64 {
   @measured(rpm, point => point.torque_nm)
 }
 
+// The least and the most torque at full throttle, anywhere between two speeds.
+pub fn Engine.torque_range_nm(self, from_rpm: F64, to_rpm: F64) -> (F64, F64) {
+  (from_nm, to_nm) = (@full_torque_nm(from_rpm), @full_torque_nm(to_rpm))
+  var least = min(from_nm, to_nm), most = max(from_nm, to_nm)
+  for point in @curve {
+    if from_rpm < F64(point.rpm) < to_rpm {
+      least = min(least, point.torque_nm)
+      most = max(most, point.torque_nm)
+    }
+  }
+
+  (least, most)
+}
+
 // The speeds at which a search has to look, in order: each point of the curve, and several more
 // along a cliff, which is where the torque changes over three times as fast as the speed.
 pub fn Engine.sharp_rpms(self) -> List<F64> {

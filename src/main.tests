@@ -25,7 +25,7 @@ test "--rejected adds a line for each rejected combination" with scenarios {
     added = (printed.strip_prefix(expected_rank + "\n") else panic("the ranking is first")).lines()
     expect added.size == 1 + 22
     expect added[22].words().list().join(" ")
-      == "6 x 8 g 48 2000rpm 9213 74.2% 28.3% overspeeds the engine"
+      == "6 x 8 g 48 2000rpm 9213 74.2% 28.2% overspeeds the engine"
   })
 }
 
@@ -54,6 +54,16 @@ test "show says why a combination is rejected, and exits with 1" with scenarios 
     expect shown.stdout.contains("Fuel       no figure\n")
     expect shown.stdout.lines()
       .any(line => line.starts_with("flyover") and line.ends_with("can't keep up"))
+  })
+}
+
+test "a dip in the climb just before the clutch locks is found" with scenarios {
+  ramp = `"grade_percent": 28.3, "speed_kmh": 15`
+  with_sheet(sheet.example.replace(`"grade_percent": 22, "speed_kmh": 25`, ramp), () => {
+    shown = run_command("show ojek.json --rollers 12 --spring standard")
+    expect shown.exit_code == 1
+    expect shown.stdout.contains("REJECTED: can't climb the ramp\n")
+    expect shown.stdout.contains("at least 28.2% with a passenger")
   })
 }
 

@@ -16,37 +16,60 @@ pub data Reading {
 }
 
 pub fn Reading.new(drive: Drive, duty: Duty, kmh: Speed, state: State) -> Reading {
-  two_up_kg = duty.rider_kg + duty.passenger_kg
-  climb = drive.scooter.chassis.steepest_percent(F64(kmh), two_up_kg, state.thrust_n)
   Reading {
     kmh,
     ratio: state.gear.ratio(),
     is_clutch_slipping: state.is_clutch_slipping,
     rpm: whole(state.rpm.ceil()),
-    slip: Percent.units(whole((state.grip.used * 1000.0).ceil())),
-    climb: Percent.units(whole((climb * 10.0).floor())),
+    slip: slip_percent(state.grip.used),
+    climb: climb_percent(drive, duty, kmh, state.thrust_n),
   }
+}
+
+fn slip_percent(grip_used: F64) -> Percent { Percent.units(whole((grip_used * 1000.0).ceil())) }
+
+fn climb_percent(drive: Drive, duty: Duty, kmh: Speed, thrust_n: F64) -> Percent {
+  two_up_kg = duty.rider_kg + duty.passenger_kg
+  climb = drive.scooter.chassis.steepest_percent(F64(kmh), two_up_kg, thrust_n)
+  Percent.units(whole((climb * 10.0).floor()))
 }
 
 pub fn whole(rounded: F64) -> Int {
   rounded.to_int() else panic("the ranges of the inputs keep every figure within an Int")
 }
 
-// Returns readings from rest to the top speed, in order. There's one at every whole km/h, and more
-// wherever a peak could hide between two of those.
-pub fn full_throttle(drive: Drive, duty: Duty, tune: Tune) -> List<Reading> {
-  var readings = List<Reading>()
-  for kmh in planned_speeds(drive, duty) {
-    next = read(drive, duty, tune, kmh)
-    if readings.last() is some(last) { readings.append(between(drive, duty, tune, last, next)) }
-    readings.push(next)
-  }
+// A reading, with the figures that it was rounded from.
+data Probe { reading: Reading, state: State }
 
-  readings
+fn probe(drive: Drive, duty: Duty, tune: Tune, kmh: Speed) -> Probe {
+  state = drive.settle(tune, F64(kmh), :full)
+  Probe { reading: Reading(drive, duty, kmh, state), state }
 }
 
-fn read(drive: Drive, duty: Duty, tune: Tune, kmh: Speed) -> Reading {
-  Reading(drive, duty, kmh, drive.settle(tune, F64(kmh), :full))
+pub fn read(drive: Drive, duty: Duty, tune: Tune, kmh: Speed) -> Reading {
+  probe(drive, duty, tune, kmh).reading
+}
+
+// Returns readings from rest to the top speed, in order. There's one at every whole km/h. Each gap
+// is then halved, down to 0.01 km/h, for as long as it could hide something worse.
+pub fn full_throttle(drive: Drive, duty: Duty, tune: Tune) -> List<Reading> {
+  var probes = planned_speeds(drive, duty).map(kmh => probe(drive, duty, tune, kmh))
+  var worst = Worst {}
+  for planned in probes { worst.add(duty, planned.reading) }
+
+  var at = 1
+  while at < probes.size {
+    (from, to) = (probes[at - 1].reading.kmh, probes[at].reading.kmh)
+    if to - from > 0.01 and may_hide_worse(drive, duty, tune, probes[at - 1], probes[at], worst) {
+      middle = probe(drive, duty, tune, (from + to).div(2, :down))
+      worst.add(duty, middle.reading)
+      probes.insert(at, middle)
+    } else {
+      at += 1
+    }
+  }
+
+  probes.map(taken => taken.reading)
 }
 
 // In the lowest gear, one km/h is hundreds of rpm. So the whole speeds are joined by those at which
@@ -64,26 +87,45 @@ fn planned_speeds(drive: Drive, duty: Duty) -> List<Speed> {
   speeds
 }
 
-// Halves the gap between two readings, down to 0.01 km/h, for as long as it could hide a peak.
-fn between(
+// The worst figures that have been read so far. The climb only counts up to the ramp's speed.
+data Worst { slip: Percent = 0, climb: Percent = 100 }
+
+fn Worst.add(edit self, duty: Duty, reading: Reading) {
+  @slip = max(@slip, reading.slip)
+  if reading.kmh <= Speed(duty.climb.speed_kmh) { @climb = min(@climb, reading.climb) }
+}
+
+fn may_hide_worse(
   drive: Drive,
   duty: Duty,
   tune: Tune,
-  slower: Reading,
-  faster: Reading,
-) -> List<Reading> {
-  if faster.kmh - slower.kmh <= 0.01 or not may_hide_peak(drive, slower, faster) { return [] }
+  slower: Probe,
+  faster: Probe,
+  worst: Worst,
+) -> Bool {
+  if is_erratic(slower, faster) { return true }
 
-  middle = read(drive, duty, tune, (slower.kmh + faster.kmh).div(2, :down))
-  between(drive, duty, tune, slower, middle) + [middle] + between(drive, duty, tune, middle, faster)
-}
+  could = drive.extremes(tune, slower.state, faster.state)
+  if slip_percent(could.most_grip_used) > worst.slip { return true }
 
-// The engine's speed can peak sharply where the shift begins. On an odd ramp it can also run past
-// the limit and drop back, though no further than if the slower reading's gear were held.
-fn may_hide_peak(drive: Drive, slower: Reading, faster: Reading) -> Bool {
-  if slower.ratio == drive.lowest().ratio() and faster.ratio < slower.ratio { return true }
+  kmh = faster.reading.kmh
+  is_on_ramp = kmh <= Speed(duty.climb.speed_kmh)
+  if is_on_ramp and climb_percent(drive, duty, kmh, could.least_thrust_n) < worst.climb {
+    return true
+  }
+
+  // The engine's speed can peak sharply where the shift begins. On an odd ramp it can also run past
+  // the limit and drop back.
+  lowest = drive.lowest().ratio()
+  if slower.reading.ratio == lowest and faster.reading.ratio < lowest { return true }
 
   max_rpm = drive.scooter.engine.max_rpm
-  held_rpm = drive.scooter.chassis.pulley_rpm(F64(faster.kmh)) * slower.ratio
-  max(slower.rpm, faster.rpm) <= max_rpm and held_rpm > F64(max_rpm)
+  max(slower.reading.rpm, faster.reading.rpm) <= max_rpm and could.most_rpm > F64(max_rpm)
+}
+
+// Whether it shifted back down, or snapped up so far that the engine slowed by more than the road
+// sped up. Either way, the gear between the two can't be trusted to stay between theirs.
+fn is_erratic(slower: Probe, faster: Probe) -> Bool {
+  faster.reading.ratio > slower.reading.ratio
+    or faster.state.rpm * F64(faster.reading.kmh) < slower.state.rpm * F64(slower.reading.kmh)
 }

@@ -69,3 +69,29 @@ test "the worst slip is found, even between two whole speeds" {
   (_, peak_slip) = finest_peaks(drive, tune)
   expect full_throttle(drive, samples.duty(), tune).any(reading => F64(reading.slip) >= peak_slip)
 }
+
+// The worst slip, and the least climb up to the ramp's speed.
+fn worst_of(readings: [Reading], duty: Duty) -> (Percent?, Percent?) {
+  on_ramp = readings.filter(reading => reading.kmh <= Speed(duty.climb.speed_kmh))
+  (readings.map(reading => reading.slip).max(), on_ramp.map(reading => reading.climb).min())
+}
+
+fn expect_nothing_hidden(rig: samples.Rig) {
+  drive = Drive(rig.scooter)
+  finest = List.filled_by(100 * rig.duty.top_speed_kmh + 1, hundredths => {
+    read(drive, rig.duty, rig.tune, Speed.units(hundredths))
+  })
+
+  expect worst_of(full_throttle(drive, rig.duty, rig.tune), rig.duty) == worst_of(finest, rig.duty)
+}
+
+test "on any scooter, the sweep's worst figures are those of a reading at every 0.01 km/h" (
+  seed: u64,
+) {
+  set_time_limit(120s)
+  expect_nothing_hidden(samples.rig(seed))
+}
+
+test "so are they on scooters where a peak or a dip once hid" {
+  expect_nothing_hidden(samples.rig(each(946, 993, 1550, 1737, 4555)))
+}
