@@ -60,7 +60,7 @@ pub fn full_throttle(drive: Drive, duty: Duty, tune: Tune) -> List<Reading> {
   var at = 1
   while at < probes.size {
     (from, to) = (probes[at - 1].reading.kmh, probes[at].reading.kmh)
-    if to - from > 0.01 and may_hide_worse(drive, duty, tune, probes[at - 1], probes[at], worst) {
+    if to - from > 0.01 and may_hide_worse(drive, duty, tune, probes, at, worst) {
       middle = probe(drive, duty, tune, (from + to).div(2, :down))
       worst.add(duty, middle.reading)
       probes.insert(at, middle)
@@ -88,21 +88,24 @@ fn planned_speeds(drive: Drive, duty: Duty) -> List<Speed> {
 }
 
 // The worst figures that have been read so far. The climb only counts up to the ramp's speed.
-data Worst { slip: Percent = 0, climb: Percent = 100 }
+data Worst { rpm: Int = 0, slip: Percent = 0, climb: Percent = 100 }
 
 fn Worst.add(edit self, duty: Duty, reading: Reading) {
+  @rpm = max(@rpm, reading.rpm)
   @slip = max(@slip, reading.slip)
   if reading.kmh <= Speed(duty.climb.speed_kmh) { @climb = min(@climb, reading.climb) }
 }
 
+// Looks at the gap that ends at `probes[at]`.
 fn may_hide_worse(
   drive: Drive,
   duty: Duty,
   tune: Tune,
-  slower: Probe,
-  faster: Probe,
+  probes: [Probe],
+  at: Size,
   worst: Worst,
 ) -> Bool {
+  (slower, faster) = (probes[at - 1], probes[at])
   if is_erratic(slower, faster) { return true }
 
   could = drive.extremes(tune, slower.state, faster.state)
@@ -114,13 +117,24 @@ fn may_hide_worse(
     return true
   }
 
-  // The engine's speed can peak sharply where the shift begins. On an odd ramp it can also run past
-  // the limit and drop back.
-  lowest = drive.lowest().ratio()
-  if slower.reading.ratio == lowest and faster.reading.ratio < lowest { return true }
+  if could.most_rpm <= F64(worst.rpm) { return false }
 
   max_rpm = drive.scooter.engine.max_rpm
-  max(slower.reading.rpm, faster.reading.rpm) <= max_rpm and could.most_rpm > F64(max_rpm)
+  if max(slower.reading.rpm, faster.reading.rpm) <= max_rpm and could.most_rpm > F64(max_rpm) {
+    return true
+  }
+
+  // The engine's speed is nearly level through the shift, so its bound would have all of that read
+  // finely. Where the verdict isn't in doubt, it's enough to close in on each crest.
+  lowest = drive.lowest().ratio()
+  begins_shift = slower.reading.ratio == lowest and faster.reading.ratio < lowest
+  begins_shift or is_crest(probes, at - 1) or is_crest(probes, at)
+}
+
+fn is_crest(probes: [Probe], at: Size) -> Bool {
+  rpm = probes[at].state.rpm
+  (at == 0 or probes[at - 1].state.rpm <= rpm)
+    and (at == probes.size - 1 or probes[at + 1].state.rpm <= rpm)
 }
 
 // Whether it shifted back down, or snapped up so far that the engine slowed by more than the road

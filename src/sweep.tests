@@ -70,10 +70,14 @@ test "the worst slip is found, even between two whole speeds" {
   expect full_throttle(drive, samples.duty(), tune).any(reading => F64(reading.slip) >= peak_slip)
 }
 
-// The worst slip, and the least climb up to the ramp's speed.
-fn worst_of(readings: [Reading], duty: Duty) -> (Percent?, Percent?) {
+// The most engine speed and slip, and the least climb up to the ramp's speed.
+fn worst_of(readings: [Reading], duty: Duty) -> (Int?, Percent?, Percent?) {
   on_ramp = readings.filter(reading => reading.kmh <= Speed(duty.climb.speed_kmh))
-  (readings.map(reading => reading.slip).max(), on_ramp.map(reading => reading.climb).min())
+  (
+    readings.map(reading => reading.rpm).max(),
+    readings.map(reading => reading.slip).max(),
+    on_ramp.map(reading => reading.climb).min(),
+  )
 }
 
 fn expect_nothing_hidden(rig: samples.Rig) {
@@ -93,5 +97,5 @@ test "on any scooter, the sweep's worst figures are those of a reading at every 
 }
 
 test "so are they on scooters where a peak or a dip once hid" {
-  expect_nothing_hidden(samples.rig(each(946, 993, 1550, 1737, 4555)))
+  expect_nothing_hidden(samples.rig(each(946, 993, 1550, 1737, 4555, 9708)))
 }

@@ -2,8 +2,8 @@ Rollers    3 x 12 g + 3 x 15 g, 81 g in all
 In order   12 15 12 15 12 15
 Spring     standard
 Verdict    passes
-Engine     at most 7060 rpm, at 80 km/h (limit 9000)
-Belt slip  at most 91.6% of its grip, at 19.67 km/h (slips above 100%)
+Engine     at most 7065 rpm, at 80.23 km/h (limit 9000)
+Belt slip  at most 91.6% of its grip, at 19.74 km/h (slips above 100%)
 Climb      at least 24.3% with a passenger, up to 25 km/h (needs 22.0%)
 Fuel       2.107 L/100 km, or 47.5 km/L
 
