@@ -5,10 +5,10 @@ import ./engine { Engine }
 import ./pulleys { Gear, Millimeters, Pulleys }
 import ./variator { Ramp, Variator }
 
-// The shift is searched in at least this many steps, and then the step with the balance is halved
+// The shift is searched in at least this many steps, and then the step with the balance is narrowed
 // until it's under a millionth of the travel.
 const search_steps = 32
-const halvings = 16
+const tolerance = 1e-6
 
 pub type CamDegrees = F64 where 1.0 <= it <= 90.0
 pub type Newtons = F64 where 1.0 <= it <= 100_000.0
@@ -47,6 +47,7 @@ pub data State {
 }
 
 fn State.is_shifting_up(self) -> Bool { @roller_force_n > @grip.front_force_n }
+fn State.surplus_n(self) -> F64 { @roller_force_n - @grip.front_force_n }
 
 // A scooter, with all that doesn't depend on its tune worked out once.
 pub type Drive {
@@ -100,24 +101,46 @@ pub fn Drive.settle(self, tune: Tune, kmh: F64, throttle: Throttle) -> State {
       share = (low.rpm / rpm).ln() / (low.rpm / high.rpm).ln()
       travel_mm = low.gear.travel_mm + share * (high.gear.travel_mm - low.gear.travel_mm)
       within = @state(@scooter.pulleys.gear(travel_mm), tune, kmh, throttle)
-      if not within.is_shifting_up() { return @balance(low.gear, within, tune, kmh, throttle) }
+      if not within.is_shifting_up() { return @balance(low, within, tune, kmh, throttle) }
       low = within
     }
 
-    if not high.is_shifting_up() { return @balance(low.gear, high, tune, kmh, throttle) }
+    if not high.is_shifting_up() { return @balance(low, high, tune, kmh, throttle) }
     low = high
   }
 
   low
 }
 
-// Halves the step between a gear that the rollers leave and one that they don't.
-fn Drive.balance(self, left: Gear, held: State, tune: Tune, kmh: F64, throttle: Throttle) -> State {
-  var low_mm = left.travel_mm, high = held
-  for _ in 0..halvings {
-    middle_mm = (low_mm + high.gear.travel_mm) / 2.0
-    middle = @state(@scooter.pulleys.gear(middle_mm), tune, kmh, throttle)
-    if middle.is_shifting_up() { low_mm = middle_mm } else { high = middle }
+// Narrows the step between a gear that the rollers leave and one that they don't, by the Illinois
+// method. It tries where a straight line between the two ends would balance. An end that's kept
+// twice running counts for half, so that both ends close in.
+fn Drive.balance(
+  self,
+  left: State,
+  held: State,
+  tune: Tune,
+  kmh: F64,
+  throttle: Throttle,
+) -> State {
+  near_mm = tolerance / 2.0 * @highest().travel_mm
+  var low_mm = left.gear.travel_mm, high = held
+  var low_n = left.surplus_n(), high_n = held.surplus_n(), was_low: Bool? = none
+  while high.gear.travel_mm - low_mm > 2.0 * near_mm {
+    line_mm = low_mm + (high.gear.travel_mm - low_mm) * low_n / (low_n - high_n)
+    travel_mm = line_mm.clamp(low_mm + near_mm, high.gear.travel_mm - near_mm)
+    tried = @state(@scooter.pulleys.gear(travel_mm), tune, kmh, throttle)
+    if tried.is_shifting_up() {
+      if was_low == true { high_n /= 2.0 }
+      low_mm = travel_mm
+      low_n = tried.surplus_n()
+    } else {
+      if was_low == false { low_n /= 2.0 }
+      high = tried
+      high_n = tried.surplus_n()
+    }
+
+    was_low = tried.is_shifting_up()
   }
 
   high

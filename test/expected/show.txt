@@ -21,4 +21,4 @@ to a pickup     40   1.10  4663      23.3%     1.673
 with a fare     35   1.20  4444      23.5%     1.767
 pulling away    20   2.07  4393      51.0%     4.126
 flyover         40   1.29  5482      53.0%     3.357
-main road       60   0.91  5813      38.9%     2.121
+main road       60   0.91  5814      38.9%     2.121
