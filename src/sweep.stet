@@ -16,6 +16,8 @@ pub data Reading {
 }
 
 pub fn Reading.new(drive: Drive, duty: Duty, kmh: Speed, state: State) -> Reading {
+  claim result.kmh == kmh
+
   Reading {
     kmh,
     ratio: state.gear.ratio(),
@@ -42,23 +44,44 @@ pub fn whole(rounded: F64) -> Int {
 data Probe { reading: Reading, state: State }
 
 fn probe(drive: Drive, duty: Duty, tune: Tune, kmh: Speed) -> Probe {
+  claim result.reading.kmh == kmh and identical(result.reading, read(drive, duty, tune, kmh))
+
   state = drive.settle(tune, F64(kmh), :full)
   Probe { reading: Reading(drive, duty, kmh, state), state }
 }
 
+// The full-throttle reading at one speed. Claims and tests use it to say what a sweep should find.
 pub fn read(drive: Drive, duty: Duty, tune: Tune, kmh: Speed) -> Reading {
-  probe(drive, duty, tune, kmh).reading
+  Reading(drive, duty, kmh, drive.settle(tune, F64(kmh), :full))
+}
+
+// It's this tune's full-throttle reading, at a speed from rest to the top speed.
+pub spec fn is_real(reading: Reading, drive: Drive, duty: Duty, tune: Tune) -> Bool {
+  0 <= reading.kmh.units <= 100 * duty.top_speed_kmh
+    and identical(reading, read(drive, duty, tune, reading.kmh))
 }
 
 // Returns readings from rest to the top speed, in order. There's one at every whole km/h. Each gap
 // is then halved, down to 0.01 km/h, for as long as it could hide something worse.
 pub fn full_throttle(drive: Drive, duty: Duty, tune: Tune) -> List<Reading> {
+  claim every kmh in 0..=duty.top_speed_kmh {
+    any reading in result { reading.kmh.units == 100 * kmh }
+  }
+
+  claim every reading in result { is_real(reading, drive, duty, tune) }
+
   var probes = planned_speeds(drive, duty).map(kmh => probe(drive, duty, tune, kmh))
   var worst = Worst {}
   for planned in probes { worst.add(duty, planned.reading) }
 
   var at = 1
   while at < probes.size {
+    invariant every kmh in 0..=duty.top_speed_kmh {
+      any taken in probes { taken.reading.kmh.units == 100 * kmh }
+    }
+
+    invariant every taken in probes { is_real(taken.reading, drive, duty, tune) }
+
     (from, to) = (probes[at - 1].reading.kmh, probes[at].reading.kmh)
     if to - from > 0.01 and may_hide_worse(drive, duty, tune, probes, at, worst) {
       middle = probe(drive, duty, tune, (from + to).div(2, :down))
@@ -75,11 +98,17 @@ pub fn full_throttle(drive: Drive, duty: Duty, tune: Tune) -> List<Reading> {
 // In the lowest gear, one km/h is hundreds of rpm. So the whole speeds are joined by those at which
 // the engine passes each point of its curve, where its torque may peak or dip.
 fn planned_speeds(drive: Drive, duty: Duty) -> List<Speed> {
+  claim every kmh in 0..=duty.top_speed_kmh {
+    any speed in result { speed.units == 100 * kmh }
+  }
+
+  claim every speed in result { 0 <= speed.units <= 100 * duty.top_speed_kmh }
+
   var speeds = List.filled_by(duty.top_speed_kmh + 1, kmh => Speed(kmh))
   rpm_per_kmh = drive.scooter.chassis.pulley_rpm(1.0) * drive.lowest().ratio()
   for point in drive.scooter.engine.curve {
     kmh = Speed.units(whole((100.0 * F64(point.rpm) / rpm_per_kmh).round()))
-    if kmh < Speed(duty.top_speed_kmh) { speeds.push(kmh) }
+    if 0 < kmh < Speed(duty.top_speed_kmh) { speeds.push(kmh) }
   }
 
   speeds.sort()
