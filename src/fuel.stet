@@ -47,4 +47,8 @@ pub fn average(legs: [Leg]) -> Fuel? {
 }
 
 // It rounds up, so no figure is zero, and each has a km/L to go with it.
-pub fn rounded(l_per_100km: F64) -> Fuel { Fuel.units(whole((l_per_100km * 1000.0).ceil())) }
+pub fn rounded(l_per_100km: F64) -> Fuel {
+  claim F64(result.units) >= l_per_100km * 1000.0
+
+  Fuel.units(whole((l_per_100km * 1000.0).ceil()))
+}

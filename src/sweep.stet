@@ -18,6 +18,16 @@ pub data Reading {
 pub fn Reading.new(drive: Drive, duty: Duty, kmh: Speed, state: State) -> Reading {
   claim result.kmh == kmh
 
+  // No figure looks safer than the one that it's rounded from. The units are tenths of a percent.
+  claim F64(result.rpm) >= state.rpm
+  claim F64(result.slip.units) >= state.grip.used * 1000.0
+  claim F64(result.climb.units)
+    <= drive.scooter.chassis.steepest_percent(
+      F64(kmh),
+      duty.rider_kg + duty.passenger_kg,
+      state.thrust_n,
+    ) * 10.0
+
   Reading {
     kmh,
     ratio: state.gear.ratio(),
@@ -32,8 +42,13 @@ fn slip_percent(grip_used: F64) -> Percent { Percent.units(whole((grip_used * 10
 
 fn climb_percent(drive: Drive, duty: Duty, kmh: Speed, thrust_n: F64) -> Percent {
   two_up_kg = duty.rider_kg + duty.passenger_kg
-  climb = drive.scooter.chassis.steepest_percent(F64(kmh), two_up_kg, thrust_n)
-  Percent.units(whole((climb * 10.0).floor()))
+  rounded_down(drive.scooter.chassis.steepest_percent(F64(kmh), two_up_kg, thrust_n))
+}
+
+fn rounded_down(percent: F64) -> Percent {
+  claim F64(result.units) <= percent * 10.0
+
+  Percent.units(whole((percent * 10.0).floor()))
 }
 
 pub fn whole(rounded: F64) -> Int {
