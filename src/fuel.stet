@@ -9,10 +9,13 @@ pub type Fuel = Decimal(3)  // In liters per 100 km.
 pub data Leg { ride: Ride, reading: Reading, l_per_100km: F64? }
 
 pub fn legs(drive: Drive, duty: Duty, tune: Tune) -> List<Leg> {
+  claim result.size == duty.rides.size
+  claim every at, ride in duty.rides { identical(result[at], leg(drive, duty, tune, ride)) }
+
   duty.rides.map(ride => leg(drive, duty, tune, ride))
 }
 
-fn leg(drive: Drive, duty: Duty, tune: Tune, ride: Ride) -> Leg {
+pub fn leg(drive: Drive, duty: Duty, tune: Tune, ride: Ride) -> Leg {
   kmh = F64(ride.speed_kmh)
   carried_kg = duty.rider_kg + ride.load_kg
   thrust_n = drive.scooter.chassis.resistance_n(

@@ -48,6 +48,15 @@ pub fn judge(swept: [Reading], legs: [Leg], max_rpm: Int, duty: Duty) -> Verdict
 
   claim result.fuel == fuel.average(legs)
 
+  // The figures that are printed as "at most" and "at least" are the worst that were read.
+  claim every reading in swept + legs.map(leg => leg.reading) {
+    reading.rpm <= result.most_rpm.rpm and reading.slip <= result.most_slip.slip
+  }
+
+  claim every reading in swept {
+    if reading.kmh.units <= 100 * duty.climb.speed_kmh { reading.climb >= result.least_climb.climb }
+  }
+
   readings = swept + legs.map(leg => leg.reading)
   on_ramp = swept.filter(reading => reading.kmh <= Speed(duty.climb.speed_kmh))
   most_rpm = readings.max_by(reading => reading.rpm) else panic("a sweep has readings")
@@ -63,19 +72,71 @@ pub fn judge(swept: [Reading], legs: [Leg], max_rpm: Int, duty: Duty) -> Verdict
   Verdict { most_rpm, most_slip, least_climb, fuel: used, faults }
 }
 
-// At full throttle, the belt holds, the engine stays within its limit and the scooter gets its
-// passenger up the ramp.
+// At every whole speed, and at each of the sweep's other readings, the belt holds, the engine stays
+// within its limit and the scooter gets its passenger up the ramp. It also keeps up every ride,
+// with the belt and the engine as safe.
 pub spec fn is_harmless(drive: Drive, duty: Duty, tune: Tune) -> Bool {
-  every reading in sweep.full_throttle(drive, duty, tune) {
-    is_on_ramp = reading.kmh.units <= 100 * duty.climb.speed_kmh
-    reading.slip <= 100
-      and reading.rpm <= drive.scooter.engine.max_rpm
-      and (reading.climb >= duty.climb.grade_percent or not is_on_ramp)
+  max_rpm = drive.scooter.engine.max_rpm
+  at_whole_speeds = every kmh in 0..=duty.top_speed_kmh {
+    is_safe(sweep.read(drive, duty, tune, Speed.units(100 * kmh)), max_rpm, duty)
+  }
+
+  when_swept = every reading in sweep.full_throttle(drive, duty, tune) {
+    is_safe(reading, max_rpm, duty)
+  }
+
+  on_rides = every ride in duty.rides {
+    leg = fuel.leg(drive, duty, tune, ride)
+    leg.reading.slip <= 100 and leg.reading.rpm <= max_rpm and leg.l_per_100km is not none
+  }
+
+  at_whole_speeds and when_swept and on_rides
+}
+
+spec fn is_safe(reading: Reading, max_rpm: Int, duty: Duty) -> Bool {
+  is_on_ramp = reading.kmh.units <= 100 * duty.climb.speed_kmh
+  reading.slip <= 100
+    and reading.rpm <= max_rpm
+    and (reading.climb >= duty.climb.grade_percent or not is_on_ramp)
+}
+
+// The tune has this fault at some speed that it's asked to reach, or on one of the rides. This
+// doesn't depend on the sweep.
+pub spec fn is_true_of(fault: Fault, drive: Drive, duty: Duty, tune: Tune) -> Bool {
+  max_rpm = drive.scooter.engine.max_rpm
+  match fault {
+    :slips => (any reading: Reading {
+      sweep.is_real(reading, drive, duty, tune) and reading.slip > 100
+    }) or any ride in duty.rides { fuel.leg(drive, duty, tune, ride).reading.slip > 100 }
+    :overspeeds => (any reading: Reading {
+      sweep.is_real(reading, drive, duty, tune) and reading.rpm > max_rpm
+    }) or any ride in duty.rides { fuel.leg(drive, duty, tune, ride).reading.rpm > max_rpm }
+    :cannot_climb => any reading: Reading {
+      sweep.is_real(reading, drive, duty, tune)
+        and reading.kmh.units <= 100 * duty.climb.speed_kmh
+        and reading.climb < duty.climb.grade_percent
+    }
+    :falls_behind => any ride in duty.rides {
+      fuel.leg(drive, duty, tune, ride).l_per_100km is none
+    }
   }
 }
 
 pub fn try_out(drive: Drive, duty: Duty, tune: Tune) -> Verdict {
   claim if result.faults.is_empty() { is_harmless(drive, duty, tune) }
+  claim every fault in result.faults { is_true_of(fault, drive, duty, tune) }
+  claim result.fuel == fuel.average(fuel.legs(drive, duty, tune))
+
+  // No reason is left out, either.
+  claim every fault: Fault {
+    result.faults.has(fault) == is_shown(
+      fault,
+      sweep.full_throttle(drive, duty, tune),
+      fuel.legs(drive, duty, tune),
+      drive.scooter.engine.max_rpm,
+      duty,
+    )
+  }
 
   swept = sweep.full_throttle(drive, duty, tune)
   judge(swept, fuel.legs(drive, duty, tune), drive.scooter.engine.max_rpm, duty)
