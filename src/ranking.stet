@@ -4,7 +4,7 @@ import ./drive { Drive, Newtons, SpringRate, Tune }
 import ./duty { Duty, Name }
 import ./fuel { Fuel }
 import ./rollers { Fill, Shelf }
-import ./verdict { Verdict }
+import ./verdict { Fault, Verdict }
 
 // The preload is the spring's push as fitted, with the rear pulley shut.
 pub data Spring { name: Name, preload_n: Newtons, rate_n_per_mm: SpringRate }
@@ -21,6 +21,9 @@ pub data Stock { rollers: Shelves, springs: Springs }
 pub data Trial { fill: Fill, spring: Spring, verdict: Verdict }
 
 pub fn tune(fill: Fill, spring: Spring) -> Tune {
+  claim identical(result.roller_grams, F64(fill.total_grams()))
+  claim result.preload_n == spring.preload_n and result.rate_n_per_mm == spring.rate_n_per_mm
+
   Tune {
     roller_grams: F64(fill.total_grams()),
     preload_n: spring.preload_n,
@@ -29,6 +32,9 @@ pub fn tune(fill: Fill, spring: Spring) -> Tune {
 }
 
 pub fn Trial.new(drive: Drive, duty: Duty, fill: Fill, spring: Spring) -> Trial {
+  claim identical(result.fill, fill) and identical(result.spring, spring)
+  claim identical(result.verdict, verdict.try_out(drive, duty, tune(fill, spring)))
+
   Trial { fill, spring, verdict: verdict.try_out(drive, duty, tune(fill, spring)) }
 }
 
@@ -38,20 +44,28 @@ pub fn Trial.fuel(self) -> Fuel {
   @verdict.fuel else panic("only a trial that passes is ranked")
 }
 
-// Returns the trials by spring, in the stock's order, and then from the lightest rollers up.
-pub fn try_stock(drive: Drive, duty: Duty, stock: Stock) -> List<Trial> {
+// Returns the trials by spring, and then by fill.
+fn try_each(drive: Drive, duty: Duty, fills: [Fill], springs: [Spring]) -> List<Trial> {
   claim every trial in result {
-    rollers.is_from_stock(trial.fill.slots, drive.scooter.variator.slots, stock.rollers)
+    (any fill in fills { identical(trial.fill, fill) })
+      and (any spring in springs { identical(trial.spring, spring) })
   }
 
   claim every trial in result {
-    if trial.passes() {
-      verdict.is_harmless(drive, duty, tune(trial.fill, trial.spring))
+    tune(trial.fill, trial.spring) returns _
+      and verdict.try_out(drive, duty, tune(trial.fill, trial.spring)) returns _
+      and identical(trial.verdict, verdict.try_out(drive, duty, tune(trial.fill, trial.spring)))
+  }
+
+  claim every spring in springs {
+    every fill in fills {
+      any trial in result {
+        identical(trial.fill, fill) and identical(trial.spring, spring)
+      }
     }
   }
 
-  fills = rollers.stocked_fills(drive.scooter.variator.slots, stock.rollers)
-  stock.springs.flat_map(spring => parallel.map(fills, fill => Trial(drive, duty, fill, spring)))
+  springs.flat_map(spring => parallel.map(fills, fill => Trial(drive, duty, fill, spring)))
 }
 
 // Puts the trials that pass in order of fuel use. Of two that use the same, the better climber
@@ -69,14 +83,28 @@ pub fn rank(trials: [Trial]) -> List<Trial> {
 pub data Ranking { trials: List<Trial>, ranked: List<Trial> }
 
 pub fn Ranking.new(drive: Drive, duty: Duty, stock: Stock) -> Ranking {
-  // What's recommended came from stock, and none of its full-throttle readings would harm the
-  // rider.
+  // What's recommended came from stock, and wouldn't harm the rider.
   claim every trial in result.ranked {
     rollers.is_from_stock(trial.fill.slots, drive.scooter.variator.slots, stock.rollers)
   }
 
   claim every trial in result.ranked {
     verdict.is_harmless(drive, duty, tune(trial.fill, trial.spring))
+  }
+
+  claim every trial in result.ranked {
+    any spring in stock.springs { identical(trial.spring, spring) }
+  }
+
+  // Each is ranked by what its own rollers and spring use, or rejected for what's true of them.
+  claim every trial in result.trials {
+    trial.verdict.fuel == fuel.average(fuel.legs(drive, duty, tune(trial.fill, trial.spring)))
+  }
+
+  claim every trial in result.trials {
+    every fault in trial.verdict.faults {
+      verdict.is_true_of(fault, drive, duty, tune(trial.fill, trial.spring))
+    }
   }
 
   claim identical(result.ranked, rank(result.trials))
@@ -88,6 +116,17 @@ pub fn Ranking.new(drive: Drive, duty: Duty, stock: Stock) -> Ranking {
     }
   }
 
-  trials = try_stock(drive, duty, stock)
+  // A stocked combination that has no fault is never left out.
+  claim every spring in stock.springs {
+    every fill in rollers.stocked_fills(drive.scooter.variator.slots, stock.rollers) {
+      (any fault: Fault { verdict.is_true_of(fault, drive, duty, tune(fill, spring)) })
+        or any trial in result.ranked {
+          identical(trial.fill, fill) and identical(trial.spring, spring)
+        }
+    }
+  }
+
+  fills = rollers.stocked_fills(drive.scooter.variator.slots, stock.rollers)
+  trials = try_each(drive, duty, fills, stock.springs)
   Ranking { trials, ranked: rank(trials) }
 }

@@ -44,7 +44,7 @@ test "no evenly spaced combination beats the first" (a: Weight, b: Weight, c: We
 }
 
 test "on equal fuel the better climber is first, and after that the order is kept" {
-  var trials = try_stock(Drive(samples.scooter()), samples.duty(), stock_of([14, 16]))
+  var trials = Ranking(Drive(samples.scooter()), samples.duty(), stock_of([14, 16])).trials
   trials.truncate(3)
   for at, edit trial in trials {
     trial.verdict.fuel = 2

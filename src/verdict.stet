@@ -76,6 +76,7 @@ pub fn judge(swept: [Reading], legs: [Leg], max_rpm: Int, duty: Duty) -> Verdict
 // within its limit and the scooter gets its passenger up the ramp. It also keeps up every ride,
 // with the belt and the engine as safe.
 pub spec fn is_harmless(drive: Drive, duty: Duty, tune: Tune) -> Bool {
+  opaque
   max_rpm = drive.scooter.engine.max_rpm
   at_whole_speeds = every kmh in 0..=duty.top_speed_kmh {
     is_safe(sweep.read(drive, duty, tune, Speed.units(100 * kmh)), max_rpm, duty)
@@ -103,6 +104,7 @@ spec fn is_safe(reading: Reading, max_rpm: Int, duty: Duty) -> Bool {
 // The tune has this fault at some speed that it's asked to reach, or on one of the rides. This
 // doesn't depend on the sweep.
 pub spec fn is_true_of(fault: Fault, drive: Drive, duty: Duty, tune: Tune) -> Bool {
+  opaque
   max_rpm = drive.scooter.engine.max_rpm
   match fault {
     :slips => (any reading: Reading {
