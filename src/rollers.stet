@@ -63,12 +63,43 @@ fn has_even_gaps(slots: [Grams], at: Size) -> Bool {
 // Goes around the pulley with a pattern such as 12, 14, until every slot has a roller.
 pub fn Fill.repeating(pattern: [Grams], slot_count: SlotCount, stock: [Shelf]) -> Fill {
   claim if succeeds { is_from_stock(result.slots, slot_count, stock) }
+  claim if succeeds {
+    weigh(result.slots) == repeated(weigh(pattern), pattern.size, slot_count)
+  }
 
   if pattern.is_empty() or slot_count % pattern.size != 0 { fail Refusal.not_full }
-  Fill(List.filled_by(slot_count, at => pattern[at % pattern.size]), slot_count, stock)
+  var slots = List<Grams>()
+  for done in 0..slot_count / pattern.size {
+    invariant weigh(slots) == weigh(pattern) * done
+
+    slots.extend(pattern)
+  }
+
+  Fill(slots, slot_count, stock)
 }
 
-pub fn Fill.total_grams(self) -> Hundredths { @slots.sum(grams => Hundredths(grams)) }
+pub fn Fill.total_grams(self) -> Hundredths {
+  claim result.units == weigh(@slots)
+
+  @slots.sum(grams => Hundredths(grams))
+}
+
+// In hundredths of a gram.
+pub spec fn weigh(slots: [Grams]) -> Int { slots.sum(grams => grams.units) }
+
+// The total weight, if a pattern of this weight and size goes all around the pulley.
+pub spec fn repeated(units: Int, size: Int, slot_count: Int) -> Int {
+  opaque
+  if size > 0 { units * (slot_count / size) } else { 0 }
+}
+
+// One of the totals is that of such a pattern, unless it can't go around at least twice.
+pub spec fn covers(totals: [Int], slot_count: Int, size: Int, units: Int) -> Bool {
+  size < 1
+    or slot_count % size != 0
+    or slot_count < 2 * size
+    or totals.has(repeated(units, size, slot_count))
+}
 
 // The weights that it uses, lightest first. It takes one set of each.
 pub fn Fill.weights(self) -> List<Grams> { Set.of(@slots).keys().sorted() }
@@ -79,25 +110,80 @@ pub fn Fill.weights(self) -> List<Grams> { Set.of(@slots).keys().sorted() }
 pub fn stocked_fills(slot_count: SlotCount, stock: [Shelf]) -> List<Fill> {
   claim every fill in result { is_from_stock(fill.slots, slot_count, stock) }
 
-  simplest_patterns(slot_count, stock).map(pattern => {
-    Fill.repeating(pattern, slot_count, stock) catch _ { panic("each pattern is even and stocked") }
+  // No total is missed, of one weight alone, halves, thirds, or a half and two quarters.
+  spec stocked = stock.filter(shelf => shelf.sets > 0).map(shelf => shelf.grams)
+  claim covers_mixes(result.map(fill => weigh(fill.slots)), slot_count, stocked)
+
+  weights = Set.of(stock.filter(shelf => shelf.sets > 0).map(shelf => shelf.grams)).keys().sorted()
+  by_total = simplest_patterns(slot_count, weights)
+  totals = by_total.keys().sorted()
+  fills = totals.map(total => {
+    Fill.repeating(by_total[total].1, slot_count, stock) catch _ {
+      panic("each pattern is even and stocked")
+    }
   })
+
+  prove every at in 0..totals.size { weigh(fills[at].slots) == totals[at] }
+  prove fills.map(fill => weigh(fill.slots)) == totals
+  prove every total in by_total.keys() { totals.has(total) }
+  prove every grams in stocked { weights.has(grams) }
+  proof still_covered(by_total.keys(), totals, slot_count, weights, stocked)
+  fills
 }
 
-fn simplest_patterns(slot_count: SlotCount, stock: [Shelf]) -> List<List<Grams>> {
-  weights = Set.of(stock.filter(shelf => shelf.sets > 0).map(shelf => shelf.grams)).keys().sorted()
-  var by_total = Map<Int, (Effort, List<Grams>)>()
-  for_each_pattern(weights, (sets, pattern) => {
-    repeats = slot_count / pattern.size
-    if repeats < 2 or slot_count % pattern.size != 0 { return }
+proof fn still_covered(
+  few: [Int],
+  many: [Int],
+  slot_count: Int,
+  weights: [Grams],
+  some_weights: [Grams],
+) {
+  require every total in few { many.has(total) }
+  require every grams in some_weights { weights.has(grams) }
+  require covers_mixes(few, slot_count, weights)
+  claim covers_mixes(many, slot_count, some_weights)
+}
 
-    total = pattern.sum(grams => grams.units) * repeats
-    effort = (sets, spread(pattern))
-    if by_total.get(total) is some((least, _)) and least <= effort { return }
-    by_total[total] = (effort, copy pattern)
-  })
+// The totals cover each weight alone, each two of them and each three.
+pub spec fn covers_mixes(totals: [Int], slot_count: Int, weights: [Grams]) -> Bool {
+  every a in weights {
+    covers(totals, slot_count, 1, a.units) and every b in weights {
+      (a == b or covers(totals, slot_count, 2, a.units + b.units)) and every c in weights {
+        a == b or b == c or a == c or covers_trio(totals, slot_count, a, b, c)
+      }
+    }
+  }
+}
 
-  by_total.keys().sorted().map(total => by_total[total].1)
+// In thirds, and with each of the three in turn taking half of the slots.
+pub spec fn covers_trio(totals: [Int], slot_count: Int, a: Grams, b: Grams, c: Grams) -> Bool {
+  units = a.units + b.units + c.units
+  covers(totals, slot_count, 3, units)
+    and covers(totals, slot_count, 4, units + a.units)
+    and covers(totals, slot_count, 4, units + b.units)
+    and covers(totals, slot_count, 4, units + c.units)
+}
+
+// The simplest pattern that's been offered of each total weight.
+type Simplest { slot_count: SlotCount, by_total: Map<Int, (Effort, List<Grams>)> = Map() }
+  claim every total, kept in @by_total {
+    total == repeated(weigh(kept.1), kept.1.size, @slot_count)
+  }
+
+fn Simplest.offer(edit self, sets: Int, pattern: [Grams]) {
+  require pattern.size > 0
+
+  claim @slot_count == old @slot_count
+  claim every total in (old @by_total).keys() { @by_total.keys().has(total) }
+  claim covers(@by_total.keys(), @slot_count, pattern.size, weigh(pattern))
+
+  repeats = @slot_count / pattern.size
+  if repeats < 2 or @slot_count % pattern.size != 0 { return }
+
+  total = pattern.sum(grams => grams.units) * repeats
+  effort = (sets, spread(pattern))
+  if @by_total.get(total) is some((least, _)) and least <= effort { return }
+  @by_total[total] = (effort, copy pattern)
 }
 
 // The number of sets to open, and then the gap between the lightest roller and the heaviest.
@@ -110,17 +196,60 @@ fn spread(pattern: [Grams]) -> Int {
 
 // Up to three weights can only be spaced evenly in these ways: one alone, halves, thirds, or a half
 // and two quarters.
-fn for_each_pattern(weights: [Grams], offer: fn(Int, [Grams])) {
+fn simplest_patterns(slot_count: SlotCount, weights: [Grams]) -> Map<Int, (Effort, List<Grams>)> {
+  claim every total, kept in result { total == repeated(weigh(kept.1), kept.1.size, slot_count) }
+  claim covers_mixes(result.keys(), slot_count, weights)
+
+  var found = Simplest { slot_count }
   for i, a in weights {
-    offer(1, [a])
+    invariant found.slot_count == slot_count
+    invariant covers_mixes(found.by_total.keys(), slot_count, weights[..i])
+
+    spec before = found.by_total.keys()
+    found.offer(1, [a])
     for j, b in weights[..i] {
-      offer(2, [b, a])
-      for c in weights[..j] {
-        offer(3, [c, b, a])
-        offer(3, [c, b, c, a])
-        offer(3, [b, c, b, a])
-        offer(3, [a, c, a, b])
+      invariant found.slot_count == slot_count
+      invariant every total in before { found.by_total.keys().has(total) }
+      invariant covers(found.by_total.keys(), slot_count, 1, a.units)
+      invariant every x in 0..j {
+        covers(found.by_total.keys(), slot_count, 2, a.units + weights[x].units)
       }
+
+      invariant every x in 0..j {
+        every y in 0..x {
+          covers_trio(found.by_total.keys(), slot_count, a, weights[x], weights[y])
+        }
+      }
+
+      found.offer(2, [b, a])
+      found.offer_trios(a, b, weights[..j])
     }
+  }
+
+  found.by_total
+}
+
+fn Simplest.offer_trios(edit self, a: Grams, b: Grams, thirds: [Grams]) {
+  claim @slot_count == old @slot_count
+  claim every total in (old @by_total).keys() { @by_total.keys().has(total) }
+  claim every c in thirds { covers_trio(@by_total.keys(), @slot_count, a, b, c) }
+
+  for k, c in thirds {
+    invariant @slot_count == old @slot_count
+    invariant every total in (old @by_total).keys() { @by_total.keys().has(total) }
+    invariant every done in thirds[..k] { covers_trio(@by_total.keys(), @slot_count, a, b, done) }
+
+    spec units = a.units + b.units + c.units
+    prove weigh([c, b, a]) == units
+    prove weigh([c, b, c, a]) == units + c.units
+    prove weigh([b, c, b, a]) == units + b.units
+    prove weigh([a, c, a, b]) == units + a.units
+    spec before = @by_total.keys()
+    @offer(3, [c, b, a])
+    @offer(3, [c, b, c, a])
+    @offer(3, [b, c, b, a])
+    @offer(3, [a, c, a, b])
+    prove covers_trio(@by_total.keys(), @slot_count, a, b, c)
+    prove every total in before { @by_total.keys().has(total) }
   }
 }

@@ -92,6 +92,40 @@ test "so does any other number of slots" {
   expect_simplest_fills(each(2..=9), shelves([13, 9, 10.25]))
 }
 
+// The total of each way to put up to three weights in the empty slots. The first empty slot takes
+// each unused weight in turn, repeated at each gap that goes evenly around the pulley.
+fn even_totals(slots: [Grams?], unused: [Grams]) -> List<Int> {
+  first = slots.find_where(slot => slot is none)
+    else return [slots.sum(slot => (slot else panic("it's filled")).units)]
+
+  var totals = List<Int>()
+  for grams in unused {
+    for gap in first + 1..slots.size {
+      if slots.size % gap != 0 { continue }
+      var filled = copy slots, fits = true
+      for at in first..slots.size by gap {
+        if filled[at] is not none { fits = false }
+        filled[at] = grams
+      }
+
+      if fits {
+        totals.append(even_totals(filled, unused.filter(other => other != grams)))
+      }
+    }
+  }
+
+  totals
+}
+
+test "no number of slots has an even arrangement of three weights that's missed" {
+  weights: List<Grams> = [1, 10.01, 100]
+  for slot_count in 2..=100 {
+    empty: List<Grams?> = List.filled(slot_count, none)
+    expect stocked_fills(slot_count, shelves(weights)).map(fill => fill.total_grams().units)
+      == Set.of(even_totals(empty, weights)).keys().sorted()
+  }
+}
+
 test "twelve slots take halves, thirds and quarters" {
   totals = stocked_fills(12, shelves([1, 10, 100])).map(fill => fill.total_grams())
   expect totals == [12, 66, 120, 336, 363, 444, 606, 633, 660, 1200]
