@@ -2,11 +2,12 @@
 import cli
 import io
 import system
-import ./ranking { Ranking, Trial }
+import ./ranking { Ranking, Spring, Trial }
 import ./report
 import ./rollers { Fill, Grams }
 import ./sheet { Sheet }
 import ./variator { Hundredths }
+import ./verdict { Fault }
 
 // Picks roller weights and a rear spring for a scooter's belt transmission.
 type Command =
@@ -60,7 +61,14 @@ fn parse_pattern(text: Str) -> List<Grams> {
   })
 }
 
-fn show(loaded: Sheet, options: Show) -> Answer {
+// Finds the rollers and the spring that the options name.
+fn parts(loaded: Sheet, options: Show) -> (Fill, Spring) {
+  claim if succeeds {
+    rollers.is_from_stock(result.0.slots, loaded.drive.scooter.variator.slots, loaded.stock.rollers)
+      and result.1.name == options.spring
+      and any spring in loaded.stock.springs { identical(result.1, spring) }
+  }
+
   slots = loaded.drive.scooter.variator.slots
   pattern = parse_pattern(options.rollers)
   fill = Fill.repeating(pattern, slots, loaded.stock.rollers) catch refusal {
@@ -80,6 +88,30 @@ fn show(loaded: Sheet, options: Show) -> Answer {
     fail Mistake { message: "no spring is named {options.spring}; the stock has {names}" }
   }
 
+  (fill, spring)
+}
+
+fn show(loaded: Sheet, options: Show) -> Answer {
+  // It passes only a combination that's harmless, and rejects only one that has a fault.
+  claim if parts(loaded, options) returns (fill, spring) {
+    tune = ranking.tune(fill, spring)
+    succeeds
+      and if result.is_rejected {
+        any fault: Fault { verdict.is_true_of(fault, loaded.drive, loaded.duty, tune) }
+      } else {
+        verdict.is_harmless(loaded.drive, loaded.duty, tune)
+      }
+  }
+
+  // What it prints is that same trial.
+  claim if parts(loaded, options) returns (fill, spring) {
+    trial = Trial(loaded.drive, loaded.duty, fill, spring)
+    succeeds
+      and result.is_rejected != trial.passes()
+      and result.text == report.details(loaded, trial, options.step)
+  }
+
+  (fill, spring) = parts(loaded, options)
   trial = Trial(loaded.drive, loaded.duty, fill, spring)
   Answer { text: report.details(loaded, trial, options.step), is_rejected: not trial.passes() }
 }

@@ -57,6 +57,30 @@ test "show says why a combination is rejected, and exits with 1" with scenarios 
   })
 }
 
+test "show gives each combination the verdict and figures that it has in the ranking"
+    with scenarios {
+  example = sheet.parse(sheet.example)
+  trials = Ranking(example.drive, example.duty, example.stock).trials
+  expect trials.size == 76
+  with_sheet(sheet.example, () => {
+    for trial in trials {
+      grams = trial.fill.slots.map(weight => "{weight}").join(",")
+      shown = run_command("show ojek.json --rollers {grams} --spring {trial.spring.name}")
+      found = trial.verdict
+      reasons = found.faults.map(fault => fault.label).join(", ")
+      expect shown.exit_code == if reasons.is_empty() { 0 } else { 1 }
+
+      lines = shown.stdout.lines()
+      expect lines[3]
+        == if reasons.is_empty() { "Verdict    passes" } else { "Verdict    REJECTED: {reasons}" }
+      expect lines[4].starts_with("Engine     at most {found.most_rpm.rpm} rpm")
+      expect lines[5].starts_with("Belt slip  at most {found.most_slip.slip}%")
+      expect lines[6].starts_with("Climb      at least {found.least_climb.climb}%")
+      if found.fuel is some(used) { expect lines[7].starts_with("Fuel       {used} L") }
+    }
+  })
+}
+
 test "a dip in the climb just before the clutch locks is found" with scenarios {
   ramp = `"grade_percent": 28.3, "speed_kmh": 15`
   with_sheet(sheet.example.replace(`"grade_percent": 22, "speed_kmh": 25`, ramp), () => {

@@ -74,27 +74,29 @@ fn rejected_table(rejected: [Trial]) -> Text {
 pub fn details(sheet: Sheet, trial: Trial, step_kmh: Int) -> Text {
   require step_kmh > 0
 
+  claim result.starts_with(unicode.format_table(summary(sheet, trial), []))
+
   tune = ranking.tune(trial.fill, trial.spring)
   swept = sweep.full_throttle(sheet.drive, sheet.duty, tune)
   shown = swept.filter(reading => {
     reading.kmh.units % (100 * step_kmh) == 0 or reading.kmh.units == 100 * sheet.duty.top_speed_kmh
   })
 
-  sections: List<Text> = [
-    summary(sheet, trial),
-    "At full throttle\n{speed_table(shown)}",
-    "On the typical rides\n{ride_table(fuel.legs(sheet.drive, sheet.duty, tune))}",
-  ]
-
-  sections.join("\n")
+  unicode.format_table(summary(sheet, trial), [])
+    + "\nAt full throttle\n{speed_table(shown)}"
+    + "\nOn the typical rides\n{ride_table(fuel.legs(sheet.drive, sheet.duty, tune))}"
 }
 
-fn summary(sheet: Sheet, trial: Trial) -> Text {
+fn summary(sheet: Sheet, trial: Trial) -> List<List<Text>> {
+  claim result.size > 3 and result[3].size == 2 and result[3][0] == "Verdict"
+  claim (result[3][1] == "passes") == trial.verdict.faults.is_empty()
+  claim trial.verdict.faults.is_empty() or result[3][1] == "REJECTED: {reasons(trial.verdict)}"
+
   found = trial.verdict
   (rpm, slip, climb) = (found.most_rpm, found.most_slip, found.least_climb)
   max_rpm = sheet.drive.scooter.engine.max_rpm
   ramp = sheet.duty.climb
-  rows: List<List<Text>> = [
+  [
     ["Rollers", "{fill_name(trial.fill)}, {plain(trial.fill.total_grams())} g in all"],
     ["In order", trial.fill.slots.map(grams => plain(grams)).join(" ")],
     ["Spring", trial.spring.name],
@@ -114,8 +116,6 @@ fn summary(sheet: Sheet, trial: Trial) -> Text {
       },
     ],
   ]
-
-  unicode.format_table(rows, [])
 }
 
 fn speed_table(readings: [Reading]) -> Text {
