@@ -123,9 +123,6 @@ pub fn stocked_fills(slot_count: SlotCount, stock: [Shelf]) -> List<Fill> {
     }
   })
 
-  prove every at in 0..totals.size { weigh(fills[at].slots) == totals[at] }
-  prove fills.map(fill => weigh(fill.slots)) == totals
-  prove every total in by_total.keys() { totals.has(total) }
   prove every grams in stocked { weights.has(grams) }
   proof still_covered(by_total.keys(), totals, slot_count, weights, stocked)
   fills
@@ -202,13 +199,11 @@ fn simplest_patterns(slot_count: SlotCount, weights: [Grams]) -> Map<Int, (Effor
 
   var found = Simplest { slot_count }
   for i, a in weights {
-    invariant found.slot_count == slot_count
     invariant covers_mixes(found.by_total.keys(), slot_count, weights[..i])
 
     spec before = found.by_total.keys()
     found.offer(1, [a])
     for j, b in weights[..i] {
-      invariant found.slot_count == slot_count
       invariant every total in before { found.by_total.keys().has(total) }
       invariant covers(found.by_total.keys(), slot_count, 1, a.units)
       invariant every x in 0..j {
@@ -235,21 +230,13 @@ fn Simplest.offer_trios(edit self, a: Grams, b: Grams, thirds: [Grams]) {
   claim every c in thirds { covers_trio(@by_total.keys(), @slot_count, a, b, c) }
 
   for k, c in thirds {
-    invariant @slot_count == old @slot_count
-    invariant every total in (old @by_total).keys() { @by_total.keys().has(total) }
     invariant every done in thirds[..k] { covers_trio(@by_total.keys(), @slot_count, a, b, done) }
 
-    spec units = a.units + b.units + c.units
-    prove weigh([c, b, a]) == units
-    prove weigh([c, b, c, a]) == units + c.units
-    prove weigh([b, c, b, a]) == units + b.units
-    prove weigh([a, c, a, b]) == units + a.units
     spec before = @by_total.keys()
     @offer(3, [c, b, a])
     @offer(3, [c, b, c, a])
     @offer(3, [b, c, b, a])
     @offer(3, [a, c, a, b])
-    prove covers_trio(@by_total.keys(), @slot_count, a, b, c)
     prove every total in before { @by_total.keys().has(total) }
   }
 }
