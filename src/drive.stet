@@ -47,6 +47,7 @@ pub data State {
 }
 
 fn State.is_shifting_up(self) -> Bool { @roller_force_n > @grip.front_force_n }
+fn State.lead(self) -> F64 { @roller_force_n / @grip.front_force_n }
 fn State.surplus_n(self) -> F64 { @roller_force_n - @grip.front_force_n }
 
 // A scooter, with all that doesn't depend on its tune worked out once.
@@ -97,7 +98,7 @@ pub fn Drive.settle(self, tune: Tune, kmh: F64, throttle: Throttle) -> State {
 
     // The pulley can also stick within a step, where the engine's torque turns or changes fast.
     for rpm in reverse @sharp_rpms {
-      if not (high.rpm < rpm < low.rpm) { continue }
+      if not (high.rpm < rpm < low.rpm and @may_stick(low, high, rpm)) { continue }
       share = (low.rpm / rpm).ln() / (low.rpm / high.rpm).ln()
       travel_mm = low.gear.travel_mm + share * (high.gear.travel_mm - low.gear.travel_mm)
       within = @state(@scooter.pulleys.gear(travel_mm), tune, kmh, throttle)
@@ -110,6 +111,15 @@ pub fn Drive.settle(self, tune: Tune, kmh: F64, throttle: Throttle) -> State {
   }
 
   low
+}
+
+// Whether the torque at this speed is far enough from that in two gears to use up the rollers'
+// lead. The belt's push changes about in step with the torque, so its fourth power is ample.
+fn Drive.may_stick(self, low: State, high: State, rpm: F64) -> Bool {
+  torque_nm = @scooter.engine.full_torque_nm(rpm)
+  most_nm = max(torque_nm, max(low.torque_nm, high.torque_nm))
+  least_nm = min(torque_nm, min(low.torque_nm, high.torque_nm))
+  min(low.lead(), high.lead()) * least_nm.powi(4) <= most_nm.powi(4)
 }
 
 // Narrows the step between a gear that the rollers leave and one that they don't, by the Illinois

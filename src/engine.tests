@@ -18,3 +18,13 @@ test "fuel flow runs from no load to full throttle" {
   expect engine.fuel_l_per_h(5000.0, 2.0) == 0.875
   expect engine.fuel_l_per_h(5000.0, 8.0) == 2.0
 }
+
+test "the torque's range takes in a peak between two speeds, and a cliff gets extra speeds" {
+  expect engine.sharp_rpms() == [3000.0, 7000.0]
+
+  drop = Point { ..engine.curve[1], rpm: 7100, torque_nm: 9.1 }
+  peaked = Engine { ..engine, curve: engine.curve + [drop] }
+  expect peaked.torque_range_nm(5000.0, 7200.0) == (8.0, 10.0)
+  expect peaked.torque_range_nm(1500.0, 5000.0) == (3.0, 8.0)
+  expect peaked.sharp_rpms() == [3000.0, 7000.0, 7025.0, 7050.0, 7075.0, 7100.0]
+}
