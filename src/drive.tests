@@ -126,7 +126,8 @@ test "the pulley sticks at a flat spot on the ramp, however short it is" {
 }
 
 test "the pulley sticks at a narrow peak or dip in the engine's torque, or on a cliff" {
-  (seed, kmh, travel_mm) = each((653, 48.0, 2.34), (2061, 52.0, 4.54), (6212, 52.0, 6.65))
+  (seed, kmh, travel_mm) =
+    each((653, 48.0, 2.34), (2061, 52.0, 4.54), (6212, 52.0, 6.65), (32940, 36.0, 11.94))
   rig = samples.rig(u64(seed))
   expect reference.held(rig.scooter, rig.tune, kmh, none, travel_mm).excess < 0.0
   expect Drive(rig.scooter).settle(rig.tune, kmh, :full).gear.travel_mm < travel_mm

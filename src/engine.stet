@@ -50,13 +50,13 @@ pub fn Engine.torque_range_nm(self, from_rpm: F64, to_rpm: F64) -> (F64, F64) {
 }
 
 // The speeds at which a search has to look, in order: each point of the curve, and every 2.5%
-// of torque along a cliff, which is where it changes over three times as fast as the speed.
+// of torque along a cliff, which is where it changes over twice as fast as the speed.
 pub fn Engine.sharp_rpms(self) -> List<F64> {
   var rpms: List<F64> = [F64(@curve[0].rpm)]
   for i in 1..@curve.size {
     (from, to) = (F64(@curve[i - 1].rpm), F64(@curve[i].rpm))
     change = (@curve[i].torque_nm / @curve[i - 1].torque_nm).ln().abs()
-    is_cliff = change > 3.0 * (to / from).ln()
+    is_cliff = change > 2.0 * (to / from).ln()
     pieces = if is_cliff {
       (change / 0.025).ceil().to_int() else panic("torque has a range")
     } else {

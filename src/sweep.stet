@@ -102,6 +102,7 @@ pub fn full_throttle(drive: Drive, duty: Duty, tune: Tune) -> List<Reading> {
       middle = probe(drive, duty, tune, (from + to).div(2, :down))
       worst.add(duty, middle.reading)
       probes.insert(at, middle)
+      at = max(at - 1, 1)  // The gap before has a new neighbor, so it gets another look.
     } else {
       at += 1
     }
@@ -151,6 +152,9 @@ fn may_hide_worse(
 ) -> Bool {
   (slower, faster) = (probes[at - 1], probes[at])
   if is_erratic(slower, faster) { return true }
+
+  // If the next gap is erratic, the turn may have come in this one.
+  if probes.get(at + 1) is some(next) and is_erratic(faster, next) { return true }
 
   could = drive.extremes(tune, slower.state, faster.state)
   if slip_percent(could.most_grip_used) > worst.slip { return true }

@@ -97,5 +97,5 @@ test "on any scooter, the sweep's worst figures are those of a reading at every 
 }
 
 test "so are they on scooters where a peak or a dip once hid" {
-  expect_nothing_hidden(samples.rig(each(946, 993, 1550, 1737, 4555, 9708)))
+  expect_nothing_hidden(samples.rig(each(946, 993, 1550, 1737, 4555, 9708, 15374)))
 }
