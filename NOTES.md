@@ -1,6 +1,7 @@
 # Notes
 
 ## Open questions
+- **At which throttles must the engine and belt be safe?** Taken as full throttle at every speed, and the throttle that each typical ride needs. In this model, part throttle can be worse. When the belt is near slipping it can hold a lower gear, and with a weak spring it can use more of the grip. Of 20,000 random scooters, 2 that were within both limits at full throttle oversped at some part throttle, and none slipped. No combination that the example ranks revs higher there. Checking every throttle would make `rank` many times slower.
 - **What is a "full set"?** Taken as one roller for every slot of the variator, all of one weight. The stock counts sets, no slot is ever left empty, and a mix opens one set of each of its weights.
 - **Is four of one weight and two of another "spaced evenly"?** Taken as no. It balances, but the four aren't equally far apart. So six slots hold 6, 3 + 3 or 2 + 2 + 2.
 - **How many weights may be mixed?** `rank` tries up to three, which is every even mix for six slots. A variator with eight or more could take four, and only `show` accepts those.
