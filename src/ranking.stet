@@ -116,7 +116,15 @@ pub fn Ranking.new(drive: Drive, duty: Duty, stock: Stock) -> Ranking {
     }
   }
 
-  // A stocked combination that has no fault is never left out.
+  // Every stocked combination is tried, and one that has no fault is never left out.
+  claim every spring in stock.springs {
+    every fill in rollers.stocked_fills(drive.scooter.variator.slots, stock.rollers) {
+      any trial in result.trials {
+        identical(trial.fill, fill) and identical(trial.spring, spring)
+      }
+    }
+  }
+
   claim every spring in stock.springs {
     every fill in rollers.stocked_fills(drive.scooter.variator.slots, stock.rollers) {
       (any fault: Fault { verdict.is_true_of(fault, drive, duty, tune(fill, spring)) })

@@ -40,6 +40,16 @@ pub spec fn is_shown(
   }
 }
 
+// No reading is worse than the figures that are printed as "at most" and "at least".
+pub spec fn is_worst(found: Verdict, swept: [Reading], legs: [Leg], duty: Duty) -> Bool {
+  (swept + legs.map(leg => leg.reading)).all(reading => {
+    reading.rpm <= found.most_rpm.rpm and reading.slip <= found.most_slip.slip
+  })
+    and swept.all(reading => {
+      reading.kmh.units > 100 * duty.climb.speed_kmh or reading.climb >= found.least_climb.climb
+    })
+}
+
 pub fn judge(swept: [Reading], legs: [Leg], max_rpm: Int, duty: Duty) -> Verdict {
   // A tune is given a fault if and only if some reading shows it.
   claim every fault: Fault {
@@ -47,15 +57,7 @@ pub fn judge(swept: [Reading], legs: [Leg], max_rpm: Int, duty: Duty) -> Verdict
   }
 
   claim result.fuel == fuel.average(legs)
-
-  // The figures that are printed as "at most" and "at least" are the worst that were read.
-  claim every reading in swept + legs.map(leg => leg.reading) {
-    reading.rpm <= result.most_rpm.rpm and reading.slip <= result.most_slip.slip
-  }
-
-  claim every reading in swept {
-    if reading.kmh.units <= 100 * duty.climb.speed_kmh { reading.climb >= result.least_climb.climb }
-  }
+  claim is_worst(result, swept, legs, duty)
 
   readings = swept + legs.map(leg => leg.reading)
   on_ramp = swept.filter(reading => reading.kmh <= Speed(duty.climb.speed_kmh))
@@ -128,6 +130,7 @@ pub fn try_out(drive: Drive, duty: Duty, tune: Tune) -> Verdict {
   claim if result.faults.is_empty() { is_harmless(drive, duty, tune) }
   claim every fault in result.faults { is_true_of(fault, drive, duty, tune) }
   claim result.fuel == fuel.average(fuel.legs(drive, duty, tune))
+  claim is_worst(result, sweep.full_throttle(drive, duty, tune), fuel.legs(drive, duty, tune), duty)
 
   // No reason is left out, either.
   claim every fault: Fault {
