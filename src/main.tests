@@ -91,6 +91,23 @@ test "a dip in the climb just before the clutch locks is found" with scenarios {
   })
 }
 
+test "a curve that starts at the clutch's speed still picks the frugal rollers" with scenarios {
+  // The example's curve from 5,000 rpm up, which is faster than the engine runs on most rides.
+  upper = sheet.example.lines()
+    .filter(line => not line.contains(`"rpm": 2000`) and not line.contains(`"rpm": 3000`))
+    .join("\n")
+    .replace(`"clutch_rpm": 3800`, `"clutch_rpm": 5000`)
+    .replace(
+      `4000, "torque_nm": 8.3, "full_throttle_l_per_h": 1.36, "no_load_l_per_h": 0.29`,
+      `5000, "torque_nm": 8.97, "full_throttle_l_per_h": 1.82, "no_load_l_per_h": 0.39`,
+    )
+
+  with_sheet(upper, () => {
+    first = run_command("rank ojek.json").stdout.lines()[4]
+    expect first.words().list()[3..9].join(" ") == "6 x 18 g 108 1500rpm"
+  })
+}
+
 test "show refuses what can't be fitted from stock" with scenarios {
   with_sheet(sheet.example, () => {
     expect run_command("show ojek.json --spring soft --rollers 13")
