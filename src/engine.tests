@@ -1,3 +1,5 @@
+import ./samples
+
 const engine: Engine = Engine {
   clutch_rpm: 3000,
   max_rpm: 7000,
@@ -27,4 +29,21 @@ test "the torque's range takes in a peak between two speeds, and a cliff gets ex
   expect peaked.torque_range_nm(5000.0, 7200.0) == (8.0, 10.0)
   expect peaked.torque_range_nm(1500.0, 5000.0) == (3.0, 8.0)
   expect peaked.sharp_rpms() == [3000.0, 7000.0, 7025.0, 7050.0, 7075.0, 7100.0]
+}
+
+type Load = F64 where 0.0 <= it <= 1.0
+type Step = Int where 1 <= it <= 1000
+
+test "past either end of any curve, the same torque burns less in a slower engine" (
+  seed: u64,
+  is_below: Bool,
+  near: Step,
+  far: Step,
+  load: Load,
+) {
+  drawn = samples.rig(seed).scooter.engine
+  (first, last) = (drawn.curve[0].rpm, drawn.curve[drawn.curve.size - 1].rpm)
+  slower = F64(if is_below { first - near - far + 1 } else { last + near - 1 })
+  torque_nm = load * drawn.full_torque_nm(slower)
+  expect drawn.fuel_l_per_h(slower, torque_nm) < drawn.fuel_l_per_h(slower + F64(far), torque_nm)
 }

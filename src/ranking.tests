@@ -1,3 +1,6 @@
+import ./drive { Scooter }
+import ./duty { Ride }
+import ./engine { Engine, Point }
 import ./reference
 import ./rollers { Grams }
 import ./samples
@@ -70,4 +73,40 @@ test "the example is ranked by the fuel that the plain solver gives each combina
     expect reference.l_per_100km(example.drive.scooter, example.duty, own) is some(plain)
       and -1e-5 < F64(trial.fuel()) - plain < 0.001 + 1e-5
   }
+}
+
+type ClutchRpm = Int where 3000 <= it <= 5000
+type RideKmh = Int where 10 <= it <= 60
+type LoadKg = Int where 0 <= it <= 100
+
+// The same engine, as measured by someone who began at the clutch's speed.
+fn from_clutch_up(whole: Engine) -> Engine {
+  rpm = F64(whole.clutch_rpm)
+  torque_nm = whole.full_torque_nm(rpm)
+  first = Point {
+    rpm: whole.clutch_rpm,
+    torque_nm,
+    full_throttle_l_per_h: whole.fuel_l_per_h(rpm, torque_nm),
+    no_load_l_per_h: whole.fuel_l_per_h(rpm, 0.0),
+  }
+
+  Engine { ..whole, curve: [first] + whole.curve.filter(point => point.rpm > first.rpm) }
+}
+
+test "without the foot of the engine's curve, the first pick is within 1% of the best" (
+  clutch_rpm: ClutchRpm,
+  speed_kmh: RideKmh,
+  load_kg: LoadKg,
+) {
+  var scooter = samples.scooter()
+  scooter.engine.clutch_rpm = clutch_rpm
+  ride = Ride { name: "level", share: 1.0, speed_kmh, load_kg: F64(load_kg) }
+  duty = Duty { ..samples.duty(), rides: [ride] }
+  stock = stock_of([10, 16])
+
+  whole = Drive(scooter)
+  upper = Drive(Scooter { ..scooter, engine: from_clutch_up(scooter.engine) })
+  best = Ranking(whole, duty, stock).ranked[0]
+  pick = Ranking(upper, duty, stock).ranked[0]
+  expect F64(Trial(whole, duty, pick.fill, pick.spring).fuel()) <= 1.01 * F64(best.fuel())
 }
