@@ -25,7 +25,7 @@
 - If the forces balance in several gears, the lowest is used, as when gathering speed. It's searched for in 32 steps of the travel, at the ramp's corners, at the engine curve's points, and along any cliff in that curve.
 - The shift ends at the first of the ramp's end, the front pulley's rim and the rear pulley's hub. A belt that would hang slack, or couldn't shift at all, is a mistake in the file.
 - The clutch is behind the belt, so rollers that shift up at rest drag the engine below `clutch_rpm`.
-- Below its curve, the engine's torque fades to nothing. Above it, the torque holds, with no limiter.
+- Below its curve, the engine's torque fades to nothing. Above it, the torque holds, with no limiter. Past either end, each turn of the engine burns what it does at that end for the same torque.
 - A descent that needs no throttle burns the no-load fuel flow.
 - The file is JSON that may have comments. An unknown name is a mistake, and so is a figure outside a range that's far wider than any scooter needs. The message gives the range.
 - Roller weights and the ramp shape take two decimal places, grades one, and speeds none. A weight may be listed twice, but two springs can't share a name.

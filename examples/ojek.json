@@ -6,7 +6,8 @@
       "clutch_rpm": 3800, // what it holds at full throttle while the clutch slips
       "max_rpm": 9000,
       // At each engine speed: the torque at full throttle, and the fuel flow at full throttle and
-      // with no load. It has to reach from clutch_rpm to max_rpm.
+      // with no load. It has to reach from clutch_rpm to max_rpm. Start it lower if you can, since
+      // an easy ride can run the engine slower than clutch_rpm, and the rest is only estimated.
       "curve": [
         { "rpm": 2000, "torque_nm": 5.5, "full_throttle_l_per_h": 0.55, "no_load_l_per_h": 0.14 },
         { "rpm": 3000, "torque_nm": 7.1, "full_throttle_l_per_h": 0.93, "no_load_l_per_h": 0.21 },

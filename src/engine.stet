@@ -70,10 +70,12 @@ pub fn Engine.sharp_rpms(self) -> List<F64> {
 }
 
 // At one engine speed, fuel flow rises in a straight line with torque. This is the Willans line.
+// Past either end of the curve, each turn of the engine burns what it does at that end.
 pub fn Engine.fuel_l_per_h(self, rpm: F64, torque_nm: F64) -> F64 {
-  no_load = @measured(rpm, point => point.no_load_l_per_h)
-  full = @measured(rpm, point => point.full_throttle_l_per_h)
-  no_load + (full - no_load) * torque_nm / @full_torque_nm(rpm)
+  nearest_rpm = rpm.clamp(F64(@curve[0].rpm), F64(@curve[@curve.size - 1].rpm))
+  no_load = @measured(nearest_rpm, point => point.no_load_l_per_h)
+  full = @measured(nearest_rpm, point => point.full_throttle_l_per_h)
+  (no_load + (full - no_load) * torque_nm / @full_torque_nm(nearest_rpm)) * (rpm / nearest_rpm)
 }
 
 fn Engine.measured(self, rpm: F64, column: fn(Point) -> F64) -> F64 {

@@ -21,6 +21,11 @@ test "fuel flow runs from no load to full throttle" {
   expect engine.fuel_l_per_h(5000.0, 8.0) == 2.0
 }
 
+test "past either end of the curve, each turn burns what it does at that end" {
+  expect engine.fuel_l_per_h(1500.0, 3.0) == 0.625 / 2.0
+  expect engine.fuel_l_per_h(14_000.0, 10.0) == 3.0 * 2.0
+}
+
 test "the torque's range takes in a peak between two speeds, and a cliff gets extra speeds" {
   expect engine.sharp_rpms() == [3000.0, 7000.0]
 

@@ -105,6 +105,16 @@ fn tensions(friction: F64, rear_wrap: F64, rear_sum: F64, creep: F64) -> (F64, F
   (slack_n, slack_n * growth)
 }
 
+// In liters an hour. Off the curve, the engine burns as much in each turn as at the curve's end.
+fn fuel_flow(scooter: Scooter, rpm: F64, torque_nm: F64) -> F64 {
+  curve = scooter.engine.curve
+  known_rpm = min(max(rpm, F64(curve[0].rpm)), F64(curve[curve.size - 1].rpm))
+  load = torque_nm / height(curve.map(at => (F64(at.rpm), F64(at.torque_nm))), known_rpm)
+  no_load = height(curve.map(at => (F64(at.rpm), F64(at.no_load_l_per_h))), known_rpm)
+  full_load = height(curve.map(at => (F64(at.rpm), F64(at.full_throttle_l_per_h))), known_rpm)
+  rpm * ((1.0 - load) * no_load + load * full_load) / known_rpm
+}
+
 // The forces with the front pulley held at this travel. With no `wanted_n`, it's at full throttle.
 pub fn held(scooter: Scooter, tune: Tune, kmh: F64, wanted_n: F64?, travel_mm: F64) -> Forces {
   chassis = scooter.chassis
@@ -122,8 +132,6 @@ pub fn held(scooter: Scooter, tune: Tune, kmh: F64, wanted_n: F64?, travel_mm: F
   full_n =
     full_nm * ratio * chassis.final_drive * chassis.efficiency * 2000.0 / chassis.wheel_diameter_mm
   load = if wanted_n is some(newtons) { (newtons / full_n).clamp(0.0, 1.0) } else { 1.0 }
-  no_load = height(curve.map(at => (F64(at.rpm), F64(at.no_load_l_per_h))), rpm)
-  full_load = height(curve.map(at => (F64(at.rpm), F64(at.full_throttle_l_per_h))), rpm)
 
   pull_n = load * full_nm * 1000.0 / front_mm
   opened_mm = (scooter.pulleys.rear.max_diameter_mm - 2.0 * rear_mm) * half_groove(scooter).tan()
@@ -135,7 +143,7 @@ pub fn held(scooter: Scooter, tune: Tune, kmh: F64, wanted_n: F64?, travel_mm: F
     ratio,
     rpm,
     thrust_n: load * full_n,
-    l_per_h: (1.0 - load) * no_load + load * full_load,
+    l_per_h: fuel_flow(scooter, rpm, load * full_nm),
     grip_used,
     excess: roller_push_n(scooter, tune.roller_grams, travel_mm, rpm) / push_n - 1.0,
   }
