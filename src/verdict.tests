@@ -2,7 +2,9 @@ import ./belt { Friction }
 import ./chassis { Chassis }
 import ./drive { Newtons, Scooter, SpringRate, TorqueCam }
 import ./duty { Percent, Ride }
+import ./engine { Point }
 import ./samples
+import ./variator { RampPoint }
 
 // The sample duty's ramp is 20%, up to 25 km/h.
 fn reading(kmh: Speed, rpm: Int = 9000, slip: Percent = 100, climb: Percent = 20) -> Reading {
@@ -84,4 +86,31 @@ test "figures from anywhere in their ranges get a verdict, however absurd they a
   expect found.most_rpm.rpm > 0 and found.most_slip.slip > 0
   expect -100 <= found.least_climb.climb <= 100
   if found.fuel is some(used) { expect used > 0 }
+}
+
+// The ramp is weak at 5 mm, and the torque has a bump at 9,100 rpm. The pulley gets past the weak
+// spot, but around 55.7 km/h the two meet, and hold it there.
+test "an overspeed is found where a bump in the torque briefly holds a lower gear" {
+  var scooter = samples.scooter()
+  scooter.variator.ramp_shape = [
+    RampPoint { travel_mm: 0, roller_radius_mm: 28 },
+    RampPoint { travel_mm: 4, roller_radius_mm: 34.4 },
+    RampPoint { travel_mm: 6, roller_radius_mm: 36 },
+    RampPoint { travel_mm: 8, roller_radius_mm: 42.1 },
+    RampPoint { travel_mm: 13, roller_radius_mm: 46.1 },
+  ]
+
+  (lower, last) = (scooter.engine.curve[..4], scooter.engine.curve[4])
+  bump: List<Point> = [
+    Point { ..last, rpm: 9000, torque_nm: 6.5 },
+    Point { ..last, rpm: 9100, torque_nm: 7.0 },
+    Point { ..last, rpm: 9200, torque_nm: 6.2 },
+  ]
+
+  scooter.engine.curve = lower + bump + [last]
+  drive = Drive(scooter)
+  duty = Duty { ..samples.duty(), top_speed_kmh: 60 }
+  tune = samples.tune(54, 310)
+  expect sweep.read(drive, duty, tune, 55.76).rpm == 9122
+  expect try_out(drive, duty, tune).faults == [:overspeeds]
 }
