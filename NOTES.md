@@ -21,7 +21,7 @@
 - Fills with the same total weight behave alike, so `rank` tries and counts just one of them: the one that opens the fewest sets, and then has the closest weights.
 - On equal fuel, to 0.001 L/100 km, the better climber comes first. After that it's the stock's order of springs, and then the lighter rollers.
 - A figure that's exactly on its limit passes. Engine speed, slip and fuel are rounded up, and climb is rounded down. Climb stops at 100%, up or down.
-- Readings are taken at every whole km/h and on each ride. More are taken, down to 0.01 km/h, at the engine curve's points in the lowest gear, where the shift snaps or goes back, where the engine's speed could peak, and where a worse slip, a worse climb or an overspeed could hide. Nothing finer than 0.01 km/h is read.
+- Readings are taken at every whole km/h and on each ride. More are taken, down to 0.01 km/h, at the engine curve's points in the lowest gear, where the shift snaps or goes back, where a bump or a dip in the torque briefly changes the gear, where the engine's speed could peak, and where a worse slip, a worse climb or an overspeed could hide. Nothing finer than 0.01 km/h is read.
 - If the forces balance in several gears, the lowest is used, as when gathering speed. It's searched for in 32 steps of the travel, at the ramp's corners, at the engine curve's points, and along any cliff in that curve.
 - The shift ends at the first of the ramp's end, the front pulley's rim and the rear pulley's hub. A belt that would hang slack, or couldn't shift at all, is a mistake in the file.
 - The clutch is behind the belt, so rollers that shift up at rest drag the engine below `clutch_rpm`.

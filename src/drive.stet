@@ -50,6 +50,9 @@ fn State.is_shifting_up(self) -> Bool { @roller_force_n > @grip.front_force_n }
 fn State.lead(self) -> F64 { @roller_force_n / @grip.front_force_n }
 fn State.surplus_n(self) -> F64 { @roller_force_n - @grip.front_force_n }
 
+// The engine's speed in another gear, at the same road speed.
+fn State.rpm_in(self, gear: Gear) -> F64 { @rpm * (gear.ratio() / @gear.ratio()) }
+
 // A scooter, with all that doesn't depend on its tune worked out once.
 pub type Drive {
   pub readonly scooter: Scooter,
@@ -163,8 +166,7 @@ pub data Extremes { most_rpm: F64, most_grip_used: F64, least_thrust_n: F64 }
 pub fn Drive.extremes(self, tune: Tune, slower: State, faster: State) -> Extremes {
   is_rising = slower.gear.travel_mm <= faster.gear.travel_mm
   (low, high) = if is_rising { (slower.gear, faster.gear) } else { (faster.gear, slower.gear) }
-  least_rpm = slower.rpm * (high.ratio() / slower.gear.ratio())
-  most_rpm = faster.rpm * (low.ratio() / faster.gear.ratio())
+  (least_rpm, most_rpm) = (slower.rpm_in(high), faster.rpm_in(low))
   (least_nm, most_nm) = @scooter.engine.torque_range_nm(least_rpm, most_rpm)
 
   // More torque always uses more of the grip, since only the cam's part of the squeeze grows too.
@@ -175,6 +177,40 @@ pub fn Drive.extremes(self, tune: Tune, slower: State, faster: State) -> Extreme
     most_grip_used: pull_n / @belt.max_pull_n(low, tune.spring_n(low) + cam_n),
     least_thrust_n: least_nm * @scooter.chassis.thrust_per_nm() * high.ratio(),
   }
+}
+
+// Whether full throttle takes the gear outside these two states' gears, at some speed between
+// theirs. In any one gear the rollers gain on the belt as the speed rises, except where the torque
+// changes fast. So each gear is only tried where the engine passes one of its sharp speeds.
+pub fn Drive.strays(self, tune: Tune, slower: State, faster: State) -> Bool {
+  lower = @gears[..@gears.partition_point(gear => gear.travel_mm < slower.gear.travel_mm)]
+  can_fall = slower.gear != @lowest()
+  can_rise = faster.gear != @highest()
+  lower.any(gear => @is_ever(:held, gear, tune, slower, faster))
+    or (can_fall and @is_ever(:held, slower.gear, tune, slower, faster))
+    or (can_rise and @is_ever(:left, faster.gear, tune, slower, faster))
+}
+
+type Outcome = held | left
+
+// Whether this gear is held, or left for a higher one, at a sharp speed between the two states.
+fn Drive.is_ever(
+  self,
+  outcome: Outcome,
+  gear: Gear,
+  tune: Tune,
+  slower: State,
+  faster: State,
+) -> Bool {
+  @sharp_between(slower.rpm_in(gear), faster.rpm_in(gear)).any(rpm => {
+    kmh = rpm / gear.ratio() / @scooter.chassis.pulley_rpm(1.0)
+    @state(gear, tune, kmh, :full).is_shifting_up() == (outcome == :left)
+  })
+}
+
+fn Drive.sharp_between(self, from_rpm: F64, to_rpm: F64) -> [F64] {
+  above = @sharp_rpms[@sharp_rpms.partition_point(rpm => rpm <= from_rpm)..]
+  above[..above.partition_point(rpm => rpm < to_rpm)]
 }
 
 // The forces with the pulleys held in this gear, whether or not they balance.

@@ -151,7 +151,7 @@ fn may_hide_worse(
   worst: Worst,
 ) -> Bool {
   (slower, faster) = (probes[at - 1], probes[at])
-  if is_erratic(slower, faster) { return true }
+  if is_erratic(slower, faster) or drive.strays(tune, slower.state, faster.state) { return true }
 
   // If the next gap is erratic, the turn may have come in this one.
   if probes.get(at + 1) is some(next) and is_erratic(faster, next) { return true }
