@@ -1,3 +1,4 @@
+import ./engine { Point }
 import ./reference
 import ./samples
 import ./variator { RampPoint }
@@ -131,6 +132,24 @@ test "the pulley sticks at a narrow peak or dip in the engine's torque, or on a 
   rig = samples.rig(u64(seed))
   expect reference.held(rig.scooter, rig.tune, kmh, none, travel_mm).excess < 0.0
   expect Drive(rig.scooter).settle(rig.tune, kmh, :full).gear.travel_mm < travel_mm
+}
+
+// With this limp spring the belt slips on either side of the dip, and grips in it.
+test "the pulley sticks at a small dip in the torque, when the belt is close to slipping" {
+  var scooter = samples.scooter()
+  scooter.belt_friction = 0.33
+  scooter.torque_cam.degrees = 70.0
+  peak = scooter.engine.curve[2]
+  dip: List<Point> = [
+    Point { ..peak, rpm: 6000, torque_nm: 9.0 },
+    Point { ..peak, rpm: 6100, torque_nm: 8.5 },
+    Point { ..peak, rpm: 6200, torque_nm: 9.0 },
+  ]
+
+  scooter.engine.curve = scooter.engine.curve[..3] + dip + scooter.engine.curve[3..]
+  limp = tune(42.0, 150.0)
+  expect reference.held(scooter, limp, 59.99, none, 10.02).excess < 0.0
+  expect Drive(scooter).settle(limp, 59.99, :full).gear.travel_mm < 10.02
 }
 
 test "on any scooter, the plain solver's forces balance in its gear, and in no lower one" (
