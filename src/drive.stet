@@ -100,8 +100,8 @@ pub fn Drive.settle(self, tune: Tune, kmh: F64, throttle: Throttle) -> State {
     high = @state(gear, tune, kmh, throttle)
 
     // The pulley can also stick within a step, where the engine's torque turns or changes fast.
-    for rpm in reverse @sharp_rpms {
-      if not (high.rpm < rpm < low.rpm and @may_stick(low, high, rpm)) { continue }
+    for rpm in reverse @sharp_between(high.rpm, low.rpm) {
+      if not (rpm < low.rpm and @may_stick(low, high, rpm)) { continue }
       share = (low.rpm / rpm).ln() / (low.rpm / high.rpm).ln()
       travel_mm = low.gear.travel_mm + share * (high.gear.travel_mm - low.gear.travel_mm)
       within = @state(@scooter.pulleys.gear(travel_mm), tune, kmh, throttle)
@@ -117,12 +117,22 @@ pub fn Drive.settle(self, tune: Tune, kmh: F64, throttle: Throttle) -> State {
 }
 
 // Whether the torque at this speed is far enough from that in two gears to use up the rollers'
-// lead. The belt's push changes about in step with the torque, so its fourth power is ample.
+// lead. The belt's push changes about in step with the torque, so its fourth power is ample. But
+// the push also falls away with the last of the belt's grip, so the grip to spare counts too.
 fn Drive.may_stick(self, low: State, high: State, rpm: F64) -> Bool {
   torque_nm = @scooter.engine.full_torque_nm(rpm)
   most_nm = max(torque_nm, max(low.torque_nm, high.torque_nm))
   least_nm = min(torque_nm, min(low.torque_nm, high.torque_nm))
-  min(low.lead(), high.lead()) * least_nm.powi(4) <= most_nm.powi(4)
+  if least_nm == 0.0 { return false }  // It's coasting, so the curve plays no part.
+
+  swing = most_nm / least_nm
+  most_spare = 1.0 - min(low.grip.used, high.grip.used) / swing
+  least_spare = 1.0 - max(low.grip.used, high.grip.used) * swing
+
+  // A belt that slips all the way has none to lose.
+  lead = min(low.lead(), high.lead())
+  if most_spare <= 0.0 { return lead <= swing.powi(4) }
+  lead * least_spare <= swing.powi(4) * most_spare
 }
 
 // Narrows the step between a gear that the rollers leave and one that they don't, by the Illinois
