@@ -2,7 +2,7 @@
 
 ## Open questions
 - **At which throttles must the engine and belt be safe?** Taken as full throttle at every speed, and the throttle that each typical ride needs. So a combination that passes can still overspeed at part throttle, where a belt that's near slipping holds a lower gear. In the example, set `belt_friction` to 0.26, the cam to 35 degrees, `max_rpm` to 7000 and the climb to 15%. Then 6 x 8 g with the soft spring passes at 6843 rpm, but runs at 7101 on a level road at 81 km/h. On 6,791 random scooters that were within both limits, this added over 10 rpm only where Belt slip was above 83%. A weak spring can also use more of the grip at part throttle, though none of those slipped. The alternative is to check every throttle, which would make `rank` slower.
-- **What if the forces balance in several gears?** Taken as the lowest, as when gathering speed. It takes a weak spot on the ramp or a jagged torque curve, and it cuts both ways. A scooter that's already in the higher gear can stay there and climb far worse than is printed, which isn't checked. And on a ride that full throttle could manage, easing off can snap it into a gear that's too high, which is rejected as "can't keep up". With the example's 34.3 mm roller radius changed to 33.3, 6 x 18 g on the 1500rpm spring climbs 21.2% at 32 km/h, and can't keep up a 16% ride there. The alternatives are to check the climb in the highest such gear, and to pass a ride that full throttle can manage.
+- **What if the forces balance in several gears?** Taken as the lowest, as when gathering speed. That happens with a weak spot on the ramp, a jagged torque curve or a belt near slipping, and it cuts both ways. A scooter that's already in the higher gear can stay there and climb far worse than is printed, which isn't checked. And on a ride that full throttle could manage, easing off can snap it into a gear that's too high, which is rejected as "can't keep up". With the example's 34.3 mm roller radius changed to 33.3, 6 x 18 g on the 1500rpm spring climbs 21.2% at 32 km/h, and can't keep up a 16% ride there. The alternatives are to check the climb in the highest such gear, and to pass a ride that full throttle can manage.
 - **What is a "full set"?** Taken as one roller for every slot of the variator, all of one weight. The stock counts sets, no slot is ever left empty, and a mix opens one set of each of its weights.
 - **Is four of one weight and two of another "spaced evenly"?** Taken as no. It balances, but the four aren't equally far apart. So six slots hold 6, 3 + 3 or 2 + 2 + 2.
 - **How many weights may be mixed?** `rank` tries up to three, which is every even mix for six slots. A variator with eight or more could take four, and only `show` accepts those.
