@@ -1,8 +1,11 @@
 // These tests run the real main on a simulated machine.
-import server/scenarios { CommandResult, run_command, start_command }
+import server/scenarios { CommandResult, run_command, start_command, write_file }
 
 const expected_rank: Str = embed "../test/expected/rank.txt"
 const expected_show: Str = embed "../test/expected/show.txt"
+const cruise_show: Str = embed "../test/expected/cruise_show.txt"
+const cruise_rank: Str = embed "../test/expected/cruise_rank.txt"
+const cruise_on_limit: Str = embed "../test/expected/cruise_on_limit.txt"
 
 // Runs a test's commands on a machine that has this text in ojek.json.
 fn with_sheet(text: Str, scene: fn()) {
@@ -105,6 +108,41 @@ test "a curve that starts at the clutch's speed still picks the frugal rollers" 
   with_sheet(upper, () => {
     first = run_command("rank ojek.json").stdout.lines()[4]
     expect first.words().list()[3..9].join(" ") == "6 x 18 g 108 1500rpm"
+  })
+}
+
+// The example, with only these weights and springs in stock.
+fn stocking(weights: [Int], springs: [Str]) -> Text {
+  (head, some(stock)) = sheet.example.cut_text(`"stock": {`) else panic("the example has a stock")
+  shelves = weights.map(grams => "\{\"grams\": {grams}, \"sets\": 1}").join(", ")
+  kept = stock.lines().filter(line => springs.any(name => line.contains("\"{name}\"")))
+  listed = kept.map(line => line.trim_suffix(",")).join(", ")
+  "{head}\"stock\": \{\"rollers\": [{shelves}], \"springs\": [{listed}]}}"
+}
+
+// Its belt is near slipping, so easing off the throttle holds a lower gear.
+fn glazed(max_rpm: Int, top_speed_kmh: Int = 90) -> Text {
+  stocking([8, 10], ["soft"])
+    .replace(`"belt_friction": 0.3`, `"belt_friction": 0.26`)
+    .replace(`"degrees": 45`, `"degrees": 35`)
+    .replace(`"grade_percent": 22`, `"grade_percent": 15`)
+    .replace(`"max_rpm": 9000`, "\"max_rpm\": {max_rpm}")
+    .replace(`"top_speed_kmh": 90`, "\"top_speed_kmh\": {top_speed_kmh}")
+}
+
+test "show rejects an overspeed while cruising, and names the cruise" with scenarios {
+  with_sheet(glazed(7000), () => {
+    expect run_command("show ojek.json --rollers 8 --spring soft --step 30")
+      == CommandResult { exit_code: 1, stdout: cruise_show }
+  })
+}
+
+test "rank rejects an overspeed while cruising, but not a cruise that's on the limit"
+    with scenarios {
+  with_sheet(glazed(7000), () => {
+    expect run_command("rank ojek.json --rejected") == CommandResult { stdout: cruise_rank }
+    write_file("ojek.json", glazed(7102))
+    expect run_command("rank ojek.json") == CommandResult { stdout: cruise_on_limit }
   })
 }
 

@@ -1,0 +1,7 @@
+3 of 3 combinations passed.
+Limits: 7102 rpm, 100% belt slip, and a 15.0% climb at up to 25 km/h with a passenger.
+
+#  L/100 km  km/L  Rollers             Total g  Spring  Peak rpm  Belt slip  Climb
+1     2.101  47.6  6 x 10 g                 60  soft        6818      97.9%  21.6%
+2     2.147  46.6  3 x 8 g + 3 x 10 g       54  soft        6818      97.9%  23.4%
+3     2.201  45.4  6 x 8 g                  48  soft        7102      97.9%  25.6%
