@@ -76,7 +76,7 @@ pub fn judge(swept: [Reading], legs: [Leg], max_rpm: Int, duty: Duty) -> Verdict
 
 // At every whole speed, and at each of the sweep's other readings, the belt holds, the engine stays
 // within its limit and the scooter gets its passenger up the ramp. It also keeps up every ride,
-// with the belt and the engine as safe.
+// with the belt and the engine as safe, as they are on every cruise that it can hold.
 pub spec fn is_harmless(drive: Drive, duty: Duty, tune: Tune) -> Bool {
   opaque
   max_rpm = drive.scooter.engine.max_rpm
@@ -93,7 +93,20 @@ pub spec fn is_harmless(drive: Drive, duty: Duty, tune: Tune) -> Bool {
     leg.reading.slip <= 100 and leg.reading.rpm <= max_rpm and leg.l_per_100km is not none
   }
 
-  at_whole_speeds and when_swept and on_rides
+  when_cruising = every kmh in 1..=duty.top_speed_kmh {
+    is_safe_cruise(drive, tune, kmh, duty.rider_kg)
+      and is_safe_cruise(drive, tune, kmh, duty.rider_kg + duty.passenger_kg)
+  }
+
+  at_whole_speeds and when_swept and on_rides and when_cruising
+}
+
+// This goes by the forces themselves, before any reading is made of them.
+spec fn is_safe_cruise(drive: Drive, tune: Tune, kmh: Int, carried_kg: F64) -> Bool {
+  road_n = drive.scooter.chassis.resistance_n(F64(kmh), carried_kg, 0.0, 0.0)
+  state = drive.settle(tune, F64(kmh), :for_thrust(road_n))
+  state.is_flat_out
+    or (state.rpm <= F64(drive.scooter.engine.max_rpm) and state.grip.used * 1000.0 <= 1000.0)
 }
 
 spec fn is_safe(reading: Reading, max_rpm: Int, duty: Duty) -> Bool {

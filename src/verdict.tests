@@ -3,6 +3,7 @@ import ./chassis { Chassis }
 import ./drive { Newtons, Scooter, SpringRate, TorqueCam }
 import ./duty { Percent, Ride }
 import ./engine { Point }
+import ./reference
 import ./samples
 import ./variator { RampPoint }
 
@@ -113,4 +114,29 @@ test "an overspeed is found where a bump in the torque briefly holds a lower gea
   tune = samples.tune(54, 310)
   expect sweep.read(drive, duty, tune, 55.76).rpm == 9122
   expect try_out(drive, duty, tune).faults == [:overspeeds]
+}
+
+test "the peak rpm and slip are the worst of full throttle, the rides and the cruises it holds" (
+  seed: u64,
+  slip: samples.SlipPercent,
+) {
+  set_time_limit(120s)
+  rig = samples.near_slipping(samples.rig(seed), slip)
+  (drive, duty, tune) = (Drive(rig.scooter), rig.duty, rig.tune)
+  var readings = sweep.full_throttle(drive, duty, tune)
+  for leg in fuel.legs(drive, duty, tune) { readings.push(leg.reading) }
+  for speed_kmh in 1..=duty.top_speed_kmh {
+    for load_kg in [0.0, duty.passenger_kg] {
+      level = Ride { name: "level", share: 1.0, speed_kmh, load_kg }
+      wanted_n = reference.road_load_n(rig.scooter, duty, level)
+      state = drive.settle(tune, F64(speed_kmh), :for_thrust(wanted_n))
+      if state.thrust_n > wanted_n - 1e-6 {
+        readings.push(Reading(drive, duty, Speed(speed_kmh), state))
+      }
+    }
+  }
+
+  found = try_out(drive, duty, tune)
+  expect readings.map(each => each.rpm).max() == found.most_rpm.rpm
+  expect readings.map(each => each.slip).max() == found.most_slip.slip
 }
