@@ -146,6 +146,25 @@ test "rank rejects an overspeed while cruising, but not a cruise that's on the l
   })
 }
 
+test "show rejects a belt that slips only while cruising, and names the cruise" with scenarios {
+  // A limp spring lets a cruise shift far up, where the cam squeezes the belt less.
+  slow = glazed(9000, 40)
+    .replace(`"degrees": 35`, `"degrees": 25`)
+    .replace(`"preload_n": 130, "rate_n_per_mm": 4`, `"preload_n": 10, "rate_n_per_mm": 0`)
+    .replace(`"speed_kmh": 60`, `"speed_kmh": 20`)
+    .replace(`"speed_kmh": 40`, `"speed_kmh": 20`)
+    .replace(`"speed_kmh": 35`, `"speed_kmh": 20`)
+    .replace(`"grade_percent": 15`, `"grade_percent": 5`)
+
+  with_sheet(slow, () => {
+    shown = run_command("show ojek.json --rollers 8 --spring soft")
+    expect shown.exit_code == 1
+    expect shown.stdout.lines()[3] == "Verdict    REJECTED: slips the belt"
+    expect shown.stdout.lines()[5]
+      == "Belt slip  at most 116.9% of its grip, cruising at 40 km/h (slips above 100%)"
+  })
+}
+
 test "show refuses what can't be fitted from stock" with scenarios {
   with_sheet(sheet.example, () => {
     expect run_command("show ojek.json --spring soft --rollers 13")

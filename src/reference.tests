@@ -1,8 +1,9 @@
 // A slow, plain solver for the tests to compare with. It reads the scooter's figures and calls none
 // of the program's code. Keep it that way, or one slip would change both.
 import math { pi }
+import ./chassis { Kilograms }
 import ./drive { Scooter, Tune }
-import ./duty { Duty, Ride }
+import ./duty { Duty, Kmh, Ride }
 
 pub data Forces {
   ratio: F64,
@@ -190,4 +191,11 @@ pub fn l_per_100km(scooter: Scooter, duty: Duty, tune: Tune) -> F64? {
   }
 
   100.0 * liters / km
+}
+
+// The forces on a level road at a steady speed. It's none if the scooter can't hold that speed.
+pub fn cruise(scooter: Scooter, duty: Duty, tune: Tune, kmh: Kmh, load_kg: Kilograms) -> Forces? {
+  wanted_n = road_load_n(scooter, duty, Ride { name: "level", share: 1.0, speed_kmh: kmh, load_kg })
+  forces = settled(scooter, tune, F64(kmh), wanted_n)
+  if forces.thrust_n < wanted_n - 1e-6 { none } else { forces }
 }

@@ -101,8 +101,8 @@ fn summary(sheet: Sheet, trial: Trial) -> List<List<Text>> {
     ["In order", trial.fill.slots.map(grams => plain(grams)).join(" ")],
     ["Spring", trial.spring.name],
     ["Verdict", if trial.passes() { "passes" } else { "REJECTED: {reasons(found)}" }],
-    ["Engine", "at most {rpm.rpm} rpm, at {plain(rpm.kmh)} km/h (limit {max_rpm})"],
-    ["Belt slip", "at most {slip.slip}% of its grip, at {plain(slip.kmh)} km/h (slips above 100%)"],
+    ["Engine", "at most {rpm.rpm} rpm, {place(rpm)} (limit {max_rpm})"],
+    ["Belt slip", "at most {slip.slip}% of its grip, {place(slip)} (slips above 100%)"],
     [
       "Climb",
       "at least {climb.climb}% with a passenger, up to {ramp.speed_kmh} km/h (needs {ramp.grade_percent}%)",
@@ -116,6 +116,11 @@ fn summary(sheet: Sheet, trial: Trial) -> List<List<Text>> {
       },
     ],
   ]
+}
+
+fn place(reading: Reading) -> Text {
+  at = "at {plain(reading.kmh)} km/h"
+  if reading.is_cruise { "cruising {at}" } else { at }
 }
 
 fn speed_table(readings: [Reading]) -> Text {

@@ -13,6 +13,7 @@ pub data Reading {
   rpm: Int,
   slip: Percent,   // The share of the belt's grip that's in use. Above 100, it slips.
   climb: Percent,  // The steepest grade with a passenger.
+  is_cruise: Bool = false,
 }
 
 pub fn Reading.new(drive: Drive, duty: Duty, kmh: Speed, state: State) -> Reading {

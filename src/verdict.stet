@@ -1,4 +1,5 @@
 // Decides whether a tune is rejected, from its readings.
+import ./cruise
 import ./drive { Drive, Tune }
 import ./duty { Duty }
 import ./fuel { Fuel, Leg }
@@ -20,18 +21,22 @@ pub data Verdict {
   faults: List<Fault>,
 } where fuel is not none or not faults.is_empty()
 
-// Whether any reading, at full throttle or on a ride, shows this fault.
+// Whether any reading, at full throttle, on a ride or on a cruise, shows this fault.
 pub spec fn is_shown(
   fault: Fault,
   swept: [Reading],
   legs: [Leg],
+  cruises: [Reading],
   max_rpm: Int,
   duty: Duty,
 ) -> Bool {
   match fault {
-    :slips => swept.any(reading => reading.slip > 100) or legs.any(leg => leg.reading.slip > 100)
-    :overspeeds =>
-      swept.any(reading => reading.rpm > max_rpm) or legs.any(leg => leg.reading.rpm > max_rpm)
+    :slips => swept.any(reading => reading.slip > 100)
+      or legs.any(leg => leg.reading.slip > 100)
+      or cruises.any(reading => reading.slip > 100)
+    :overspeeds => swept.any(reading => reading.rpm > max_rpm)
+      or legs.any(leg => leg.reading.rpm > max_rpm)
+      or cruises.any(reading => reading.rpm > max_rpm)
     :cannot_climb => swept.any(
       reading => reading.kmh.units <= 100 * duty.climb.speed_kmh
         and reading.climb < duty.climb.grade_percent
@@ -41,8 +46,14 @@ pub spec fn is_shown(
 }
 
 // No reading is worse than the figures that are printed as "at most" and "at least".
-pub spec fn is_worst(found: Verdict, swept: [Reading], legs: [Leg], duty: Duty) -> Bool {
-  (swept + legs.map(leg => leg.reading)).all(reading => {
+pub spec fn is_worst(
+  found: Verdict,
+  swept: [Reading],
+  legs: [Leg],
+  cruises: [Reading],
+  duty: Duty,
+) -> Bool {
+  (swept + legs.map(leg => leg.reading) + cruises).all(reading => {
     reading.rpm <= found.most_rpm.rpm and reading.slip <= found.most_slip.slip
   })
     and swept.all(reading => {
@@ -50,16 +61,23 @@ pub spec fn is_worst(found: Verdict, swept: [Reading], legs: [Leg], duty: Duty) 
     })
 }
 
-pub fn judge(swept: [Reading], legs: [Leg], max_rpm: Int, duty: Duty) -> Verdict {
+pub fn judge(
+  swept: [Reading],
+  legs: [Leg],
+  cruises: [Reading],
+  max_rpm: Int,
+  duty: Duty,
+) -> Verdict {
   // A tune is given a fault if and only if some reading shows it.
   claim every fault: Fault {
-    result.faults.has(fault) == is_shown(fault, swept, legs, max_rpm, duty)
+    result.faults.has(fault) == is_shown(fault, swept, legs, cruises, max_rpm, duty)
   }
 
   claim result.fuel == fuel.average(legs)
-  claim is_worst(result, swept, legs, duty)
+  claim is_worst(result, swept, legs, cruises, duty)
 
-  readings = swept + legs.map(leg => leg.reading)
+  // The first of equal readings is kept, so a cruise is named only if it's worse than the rest.
+  readings = swept + legs.map(leg => leg.reading) + cruises
   on_ramp = swept.filter(reading => reading.kmh <= Speed(duty.climb.speed_kmh))
   most_rpm = readings.max_by(reading => reading.rpm) else panic("a sweep has readings")
   most_slip = readings.max_by(reading => reading.slip) else panic("a sweep has readings")
@@ -94,19 +112,11 @@ pub spec fn is_harmless(drive: Drive, duty: Duty, tune: Tune) -> Bool {
   }
 
   when_cruising = every kmh in 1..=duty.top_speed_kmh {
-    is_safe_cruise(drive, tune, kmh, duty.rider_kg)
-      and is_safe_cruise(drive, tune, kmh, duty.rider_kg + duty.passenger_kg)
+    cruise.is_safe(drive, tune, kmh, duty.rider_kg)
+      and cruise.is_safe(drive, tune, kmh, duty.rider_kg + duty.passenger_kg)
   }
 
   at_whole_speeds and when_swept and on_rides and when_cruising
-}
-
-// This goes by the forces themselves, before any reading is made of them.
-spec fn is_safe_cruise(drive: Drive, tune: Tune, kmh: Int, carried_kg: F64) -> Bool {
-  road_n = drive.scooter.chassis.resistance_n(F64(kmh), carried_kg, 0.0, 0.0)
-  state = drive.settle(tune, F64(kmh), :for_thrust(road_n))
-  state.is_flat_out
-    or (state.rpm <= F64(drive.scooter.engine.max_rpm) and state.grip.used * 1000.0 <= 1000.0)
 }
 
 spec fn is_safe(reading: Reading, max_rpm: Int, duty: Duty) -> Bool {
@@ -116,18 +126,26 @@ spec fn is_safe(reading: Reading, max_rpm: Int, duty: Duty) -> Bool {
     and (reading.climb >= duty.climb.grade_percent or not is_on_ramp)
 }
 
-// The tune has this fault at some speed that it's asked to reach, or on one of the rides. This
-// doesn't depend on the sweep.
+// The tune has this fault at some speed that it's asked to reach, on one of the rides or on a
+// cruise that it can hold. This doesn't depend on the sweep.
 pub spec fn is_true_of(fault: Fault, drive: Drive, duty: Duty, tune: Tune) -> Bool {
   opaque
   max_rpm = drive.scooter.engine.max_rpm
   match fault {
     :slips => (any reading: Reading {
       sweep.is_real(reading, drive, duty, tune) and reading.slip > 100
-    }) or any ride in duty.rides { fuel.leg(drive, duty, tune, ride).reading.slip > 100 }
+    })
+      or (any ride in duty.rides { fuel.leg(drive, duty, tune, ride).reading.slip > 100 })
+      or any reading: Reading {
+        cruise.is_real(reading, drive, duty, tune) and reading.slip > 100
+      }
     :overspeeds => (any reading: Reading {
       sweep.is_real(reading, drive, duty, tune) and reading.rpm > max_rpm
-    }) or any ride in duty.rides { fuel.leg(drive, duty, tune, ride).reading.rpm > max_rpm }
+    })
+      or (any ride in duty.rides { fuel.leg(drive, duty, tune, ride).reading.rpm > max_rpm })
+      or any reading: Reading {
+        cruise.is_real(reading, drive, duty, tune) and reading.rpm > max_rpm
+      }
     :cannot_climb => any reading: Reading {
       sweep.is_real(reading, drive, duty, tune)
         and reading.kmh.units <= 100 * duty.climb.speed_kmh
@@ -143,7 +161,13 @@ pub fn try_out(drive: Drive, duty: Duty, tune: Tune) -> Verdict {
   claim if result.faults.is_empty() { is_harmless(drive, duty, tune) }
   claim every fault in result.faults { is_true_of(fault, drive, duty, tune) }
   claim result.fuel == fuel.average(fuel.legs(drive, duty, tune))
-  claim is_worst(result, sweep.full_throttle(drive, duty, tune), fuel.legs(drive, duty, tune), duty)
+  claim is_worst(
+    result,
+    sweep.full_throttle(drive, duty, tune),
+    fuel.legs(drive, duty, tune),
+    cruise.readings(drive, duty, tune),
+    duty,
+  )
 
   // No reason is left out, either.
   claim every fault: Fault {
@@ -151,11 +175,13 @@ pub fn try_out(drive: Drive, duty: Duty, tune: Tune) -> Verdict {
       fault,
       sweep.full_throttle(drive, duty, tune),
       fuel.legs(drive, duty, tune),
+      cruise.readings(drive, duty, tune),
       drive.scooter.engine.max_rpm,
       duty,
     )
   }
 
   swept = sweep.full_throttle(drive, duty, tune)
-  judge(swept, fuel.legs(drive, duty, tune), drive.scooter.engine.max_rpm, duty)
+  cruises = cruise.readings(drive, duty, tune)
+  judge(swept, fuel.legs(drive, duty, tune), cruises, drive.scooter.engine.max_rpm, duty)
 }

@@ -12,10 +12,14 @@ fn reading(kmh: Speed, rpm: Int = 9000, slip: Percent = 100, climb: Percent = 20
   Reading { kmh, ratio: 2.0, is_clutch_slipping: false, rpm, slip, climb }
 }
 
-fn faults_with(swept: Reading, ridden: Reading = reading(30)) -> List<Fault> {
+fn faults_with(
+  swept: Reading,
+  ridden: Reading = reading(30),
+  cruises: [Reading] = [],
+) -> List<Fault> {
   duty = samples.duty()
   leg = Leg { ride: duty.rides[0], reading: ridden, l_per_100km: 2.0 }
-  judge([reading(0), swept], [leg], 9000, duty).faults
+  judge([reading(0), swept], [leg], cruises, 9000, duty).faults
 }
 
 test "a reading that's exactly on a limit passes, and one step past it doesn't" {
@@ -28,6 +32,23 @@ test "a reading that's exactly on a limit passes, and one step past it doesn't" 
 
 test "a ride counts for slip and engine speed, but its part throttle says nothing of climbing" {
   expect faults_with(reading(25), reading(10, 9001, 100.1, 0)) == [:slips, :overspeeds]
+}
+
+test "so does a cruise, which passes on a limit too" {
+  expect faults_with(reading(25), cruises: [reading(10, 9001, 100.1, 0)]) == [:slips, :overspeeds]
+  expect faults_with(reading(25), cruises: [reading(10)]) == []
+}
+
+test "a cruise is named only if it's worse than the rest, and then it's the slowest such" {
+  duty = samples.duty()
+  leg = Leg { ride: duty.rides[0], reading: reading(30, 7000, 80), l_per_100km: 2.0 }
+  swept = [reading(0, 3800, 90)]
+  tied = judge(swept, [leg], [reading(10, 7000, 90)], 9000, duty)
+  expect tied.most_rpm.kmh == 30 and tied.most_slip.kmh == 0
+
+  cruises = [reading(10, 7000, 90), reading(11, 7001, 90.1), reading(12, 7001, 90.1)]
+  worse = judge(swept, [leg], cruises, 9000, duty)
+  expect worse.most_rpm.kmh == 11 and worse.most_slip.kmh == 11
 }
 
 test "each fault comes from the tune that a mechanic would expect" {
