@@ -6,6 +6,11 @@ const expected_show: Str = embed "../test/expected/show.txt"
 const cruise_show: Str = embed "../test/expected/cruise_show.txt"
 const cruise_rank: Str = embed "../test/expected/cruise_rank.txt"
 const cruise_on_limit: Str = embed "../test/expected/cruise_on_limit.txt"
+const warning_show: Str = embed "../test/expected/warning_show.txt"
+const warning_rank: Str = embed "../test/expected/warning_rank.txt"
+const warning_unlisted: Str = embed "../test/expected/warning_unlisted.txt"
+const raised_rank: Str = embed "../test/expected/raised_rank.txt"
+const rejected_show: Str = embed "../test/expected/rejected_show.txt"
 
 // Runs a test's commands on a machine that has this text in ojek.json.
 fn with_sheet(text: Str, scene: fn()) {
@@ -120,14 +125,17 @@ fn stocking(weights: [Int], springs: [Str]) -> Text {
   "{head}\"stock\": \{\"rollers\": [{shelves}], \"springs\": [{listed}]}}"
 }
 
+fn up_to(top_speed_kmh: Int, text: Str) -> Text {
+  text.replace(`"top_speed_kmh": 90`, "\"top_speed_kmh\": {top_speed_kmh}")
+}
+
 // Its belt is near slipping, so easing off the throttle holds a lower gear.
 fn glazed(max_rpm: Int, top_speed_kmh: Int = 90) -> Text {
-  stocking([8, 10], ["soft"])
+  up_to(top_speed_kmh, stocking([8, 10], ["soft"]))
     .replace(`"belt_friction": 0.3`, `"belt_friction": 0.26`)
     .replace(`"degrees": 45`, `"degrees": 35`)
     .replace(`"grade_percent": 22`, `"grade_percent": 15`)
     .replace(`"max_rpm": 9000`, "\"max_rpm\": {max_rpm}")
-    .replace(`"top_speed_kmh": 90`, "\"top_speed_kmh\": {top_speed_kmh}")
 }
 
 test "show rejects an overspeed while cruising, and names the cruise" with scenarios {
@@ -162,6 +170,31 @@ test "show rejects a belt that slips only while cruising, and names the cruise" 
     expect shown.stdout.lines()[3] == "Verdict    REJECTED: slips the belt"
     expect shown.stdout.lines()[5]
       == "Belt slip  at most 116.9% of its grip, cruising at 40 km/h (slips above 100%)"
+  })
+}
+
+test "show warns if a combination that passes can go faster than it was checked" with scenarios {
+  with_sheet(glazed(7000, 72), () => {
+    expect run_command("show ojek.json --rollers 8 --spring soft --step 30")
+      == CommandResult { stdout: warning_show }
+  })
+}
+
+test "rank warns for all that passed, listed or not, until the top speed is raised" with scenarios {
+  stocked = stocking([8, 18], ["1500rpm", "2000rpm"])
+  with_sheet(up_to(60, stocked), () => {
+    expect run_command("rank ojek.json --top 1") == CommandResult { stdout: warning_unlisted }
+    write_file("ojek.json", up_to(86, stocked))
+    expect run_command("rank ojek.json") == CommandResult { stdout: raised_rank }
+  })
+}
+
+test "a rejected combination has no part in the warning" with scenarios {
+  with_sheet(glazed(6800, 72), () => {
+    expect run_command("rank ojek.json") == CommandResult { stdout: warning_rank }
+    write_file("ojek.json", up_to(75, stocking([18], ["soft"])))
+    expect run_command("show ojek.json --rollers 18 --spring soft --step 25")
+      == CommandResult { exit_code: 1, stdout: rejected_show }
   })
 }
 
