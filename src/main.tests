@@ -1,5 +1,6 @@
 // These tests run the real main on a simulated machine.
 import server/scenarios { CommandResult, run_command, start_command, write_file }
+import ./reference
 
 const expected_rank: Str = embed "../test/expected/rank.txt"
 const expected_show: Str = embed "../test/expected/show.txt"
@@ -196,6 +197,49 @@ test "a rejected combination has no part in the warning" with scenarios {
     expect run_command("show ojek.json --rollers 18 --spring soft --step 25")
       == CommandResult { exit_code: 1, stdout: rejected_show }
   })
+}
+
+// Expects the warning that the plain solver gives for these trials, last and once, or else none.
+fn expect_warning(printed: Str, loaded: Sheet, trials: [Trial]) {
+  top = loaded.duty.top_speed_kmh
+  passed =
+    trials.filter(trial => trial.passes()).map(trial => ranking.tune(trial.fill, trial.spring))
+  stops = passed.map(tune => reference.stops_gaining_kmh(loaded.drive.scooter, loaded.duty, tune))
+  if stops.max() is some(kmh) and kmh > top {
+    expect printed.count("Warning") == 1
+    expect printed.ends_with(
+      "\n\nWarning: checked only up to {top} km/h, but it can go faster on a level road. "
+        + "Raise top_speed_kmh to {kmh}.\n"
+    )
+  } else {
+    expect not printed.contains("Warning")
+  }
+}
+
+type TopSpeed = Int where 60 <= it <= 100
+type DragPercent = Int where 30 <= it <= 90
+type RiderKg = Int where 40 <= it <= 110
+type Weight = Int where 7 <= it <= 20
+
+test "whatever passes and still gains at the top speed is warned of, and nothing else is" (
+  top_speed_kmh: TopSpeed,
+  drag: DragPercent,
+  rider_kg: RiderKg,
+  grams: Weight,
+) {
+  set_time_limit(120s)
+  loaded = sheet.parse(
+    up_to(top_speed_kmh, stocking([grams], ["standard", "2000rpm"]))
+      .replace(`"drag_area_m2": 0.6`, "\"drag_area_m2\": 0.{drag}")
+      .replace(`"rider_kg": 68`, "\"rider_kg\": {rider_kg}")
+  )
+
+  trials = Ranking(loaded.drive, loaded.duty, loaded.stock).trials
+  expect_warning(rank(loaded, Rank { top: 1, rejected: true }).text, loaded, trials)
+  for trial in trials {
+    shown = show(loaded, Show { rollers: "{grams}", spring: trial.spring.name })
+    expect_warning(shown.text, loaded, [trial])
+  }
 }
 
 test "show refuses what can't be fitted from stock" with scenarios {

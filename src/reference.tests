@@ -199,3 +199,14 @@ pub fn cruise(scooter: Scooter, duty: Duty, tune: Tune, kmh: Kmh, load_kg: Kilog
   forces = settled(scooter, tune, F64(kmh), wanted_n)
   if forces.thrust_n < wanted_n - 1e-6 { none } else { forces }
 }
+
+// The first whole km/h, from the top speed to 500, at which full throttle gives no more thrust than
+// a level road takes with the rider alone.
+pub fn stops_gaining_kmh(scooter: Scooter, duty: Duty, tune: Tune) -> Int {
+  for speed_kmh in duty.top_speed_kmh..500 {
+    road_n = road_load_n(scooter, duty, Ride { name: "level", share: 1.0, speed_kmh })
+    if settled(scooter, tune, F64(speed_kmh), none).thrust_n <= road_n { return speed_kmh }
+  }
+
+  500
+}
