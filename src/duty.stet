@@ -1,8 +1,10 @@
 // What the rider asks of the scooter.
 import ./chassis { Kilograms }
 
+pub const max_kmh = 500
+
 pub type Percent = Decimal(1)
-pub type Kmh = Int where 1 <= it <= 500
+pub type Kmh = Int where 1 <= it <= max_kmh
 pub type Uphill = Percent where 0 <= it <= 100
 pub type Grade = Percent where -100 <= it <= 100
 pub type Share = F64 where 0.001 <= it <= 1_000_000.0

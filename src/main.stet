@@ -43,7 +43,21 @@ fn load(file: cli.File) -> Sheet {
   sheet.parse(source) catch e { fail Mistake { message: "{file}: {e.message}" } }
 }
 
+// The text ends with the warning for these trials, which is there just when one of them needs it.
+spec fn warns_as_needed(text: Str, loaded: Sheet, trials: [Trial]) -> Bool {
+  warning = report.warning(loaded, trials)
+  text.ends_with(warning)
+    and warning.is_empty()
+      != trials.any(trial => ranking.needs_warning(trial, loaded.drive, loaded.duty))
+}
+
 fn rank(loaded: Sheet, options: Rank) -> Answer {
+  claim warns_as_needed(
+    result.text,
+    loaded,
+    Ranking(loaded.drive, loaded.duty, loaded.stock).trials,
+  )
+
   found = Ranking(loaded.drive, loaded.duty, loaded.stock)
   Answer {
     text: report.ranks(loaded, found, options.top, options.rejected),
@@ -109,6 +123,7 @@ fn show(loaded: Sheet, options: Show) -> Answer {
     succeeds
       and result.is_rejected != trial.passes()
       and result.text == report.details(loaded, trial, options.step)
+      and warns_as_needed(result.text, loaded, [trial])
   }
 
   (fill, spring) = parts(loaded, options)

@@ -199,6 +199,22 @@ test "a rejected combination has no part in the warning" with scenarios {
   })
 }
 
+test "the warning stops at 500 km/h, and that top speed gets none" with scenarios {
+  // With no drag it gains at any speed, and its engine is stretched so as not to overspeed.
+  sleek = stocking([18], ["1500rpm"])
+    .replace(`"drag_area_m2": 0.6`, `"drag_area_m2": 0`)
+    .replace(`"max_rpm": 9000`, `"max_rpm": 50000`)
+    .replace(`"rpm": 9500`, `"rpm": 50000`)
+
+  top_speed_kmh = each(90, 499, 500)
+  with_sheet(up_to(top_speed_kmh, sleek), () => {
+    ran = run_command(each("rank ojek.json", "show ojek.json --rollers 18 --spring 1500rpm"))
+    expect ran.exit_code == 0
+    expect ran.stdout.contains("Warning") == (top_speed_kmh < 500)
+    expect ran.stdout.ends_with("Raise top_speed_kmh to 500.\n") == (top_speed_kmh < 500)
+  })
+}
+
 // Expects the warning that the plain solver gives for these trials, last and once, or else none.
 fn expect_warning(printed: Str, loaded: Sheet, trials: [Trial]) {
   top = loaded.duty.top_speed_kmh

@@ -1,8 +1,9 @@
 // Tries each stocked combination of rollers and spring, and ranks those that pass.
 import parallel
 import ./drive { Drive, Newtons, SpringRate, Tune }
-import ./duty { Duty, Name }
+import ./duty { Duty, Kmh, Name }
 import ./fuel { Fuel }
+import ./reach
 import ./rollers { Fill, Shelf }
 import ./verdict { Fault, Verdict }
 
@@ -18,7 +19,12 @@ pub type Shelves = List<Shelf>
 
 pub data Stock { rollers: Shelves, springs: Springs }
 
-pub data Trial { fill: Fill, spring: Spring, verdict: Verdict }
+pub data Trial {
+  fill: Fill,
+  spring: Spring,
+  verdict: Verdict,
+  needed_top_speed_kmh: Kmh,  // It's above the stated one if the trial passes, but can go faster.
+}
 
 pub fn tune(fill: Fill, spring: Spring) -> Tune {
   claim identical(result.roller_grams, F64(fill.total_grams()))
@@ -34,8 +40,29 @@ pub fn tune(fill: Fill, spring: Spring) -> Tune {
 pub fn Trial.new(drive: Drive, duty: Duty, fill: Fill, spring: Spring) -> Trial {
   claim identical(result.fill, fill) and identical(result.spring, spring)
   claim identical(result.verdict, verdict.try_out(drive, duty, tune(fill, spring)))
+  claim knows_its_reach(result, drive, duty)
 
-  Trial { fill, spring, verdict: verdict.try_out(drive, duty, tune(fill, spring)) }
+  tried = tune(fill, spring)
+  found = verdict.try_out(drive, duty, tried)
+  needed_top_speed_kmh = if found.faults.is_empty() {
+    reach.needed_top_speed(drive, duty, tried)
+  } else {
+    duty.top_speed_kmh
+  }
+
+  Trial { fill, spring, verdict: found, needed_top_speed_kmh }
+}
+
+// It passes, and still gains at a top speed that could be raised.
+pub spec fn needs_warning(trial: Trial, drive: Drive, duty: Duty) -> Bool {
+  opaque
+  trial.passes()
+    and duty.top_speed_kmh < 500
+    and reach.gains(drive, duty, tune(trial.fill, trial.spring), duty.top_speed_kmh)
+}
+
+spec fn knows_its_reach(trial: Trial, drive: Drive, duty: Duty) -> Bool {
+  (trial.needed_top_speed_kmh > duty.top_speed_kmh) == needs_warning(trial, drive, duty)
 }
 
 pub fn Trial.passes(self) -> Bool { @verdict.faults.is_empty() }
@@ -56,6 +83,8 @@ fn try_each(drive: Drive, duty: Duty, fills: [Fill], springs: [Spring]) -> List<
       and verdict.try_out(drive, duty, tune(trial.fill, trial.spring)) returns _
       and identical(trial.verdict, verdict.try_out(drive, duty, tune(trial.fill, trial.spring)))
   }
+
+  claim every trial in result { knows_its_reach(trial, drive, duty) }
 
   claim every spring in springs {
     every fill in fills {
@@ -107,6 +136,7 @@ pub fn Ranking.new(drive: Drive, duty: Duty, stock: Stock) -> Ranking {
     }
   }
 
+  claim every trial in result.trials { knows_its_reach(trial, drive, duty) }
   claim identical(result.ranked, rank(result.trials))
 
   // Nothing that passed uses less fuel than the first.

@@ -10,6 +10,8 @@ import ./verdict { Fault, Verdict }
 // Lists the best `top` combinations, and counts the reasons for which others were rejected. Those
 // are listed too if they're asked for, or if nothing passed.
 pub fn ranks(sheet: Sheet, found: Ranking, top: Size, lists_rejected: Bool) -> Text {
+  claim result.ends_with(warning(sheet, found.trials))
+
   ramp = sheet.duty.climb
   tried = found.trials.size.with_noun("combination", "combinations")
   var sections: List<Text> = [
@@ -29,7 +31,20 @@ pub fn ranks(sheet: Sheet, found: Ranking, top: Size, lists_rejected: Bool) -> T
     sections.push(rejected_table(rejected))
   }
 
-  sections.join("\n")
+  sections.join("\n") + warning(sheet, found.trials)
+}
+
+// A report's last paragraph, if any of these trials needs a higher top speed. Otherwise it's empty.
+pub fn warning(sheet: Sheet, trials: [Trial]) -> Text {
+  claim result.is_empty()
+    == trials.all(trial => trial.needed_top_speed_kmh <= sheet.duty.top_speed_kmh)
+
+  stated = sheet.duty.top_speed_kmh
+  needed = trials.map(trial => trial.needed_top_speed_kmh).max() else return ""
+  if needed <= stated { return "" }
+
+  "\nWarning: checked only up to {stated} km/h, but it can go faster on a level road. "
+    + "Raise top_speed_kmh to {needed}.\n"
 }
 
 const trial_heading: List<Text> = ["Rollers", "Total g", "Spring", "Peak rpm", "Belt slip", "Climb"]
@@ -75,6 +90,7 @@ pub fn details(sheet: Sheet, trial: Trial, step_kmh: Int) -> Text {
   require step_kmh > 0
 
   claim result.starts_with(unicode.format_table(summary(sheet, trial), []))
+  claim result.ends_with(warning(sheet, [trial]))
 
   tune = ranking.tune(trial.fill, trial.spring)
   swept = sweep.full_throttle(sheet.drive, sheet.duty, tune)
@@ -85,6 +101,7 @@ pub fn details(sheet: Sheet, trial: Trial, step_kmh: Int) -> Text {
   unicode.format_table(summary(sheet, trial), [])
     + "\nAt full throttle\n{speed_table(shown)}"
     + "\nOn the typical rides\n{ride_table(fuel.legs(sheet.drive, sheet.duty, tune))}"
+    + warning(sheet, [trial])
 }
 
 fn summary(sheet: Sheet, trial: Trial) -> List<List<Text>> {
