@@ -29,6 +29,22 @@ expect_line out 'REJECTED: overspeeds the engine$'
 expect_exit 2 rank missing.json
 expect_line err 'no such file'
 
+# The example, padded to exactly 10,000,000 bytes, is read. One more byte is a mistake.
+{ cat ojek.json; yes '' | head -c $((10000000 - $(wc -c < ojek.json))); } > padded.json
+expect_exit 0 rank padded.json
+cat padded.json | expect_exit 0 rank /dev/stdin
+echo >> padded.json
+for command in rank "show --rollers 18 --spring 1500rpm"; do
+  expect_exit 2 $command padded.json
+  expect_line err '^rollers: padded.json: is over the limit of 10,000,000 bytes$'
+
+  # So is a stream that never ends.
+  expect_exit 2 $command /dev/zero
+  expect_line err '10,000,000 bytes'
+  yes | expect_exit 2 $command /dev/stdin
+  expect_line err '10,000,000 bytes'
+done
+
 if [ -w /dev/full ]; then
   code=0
   "$PROGRAM" rank ojek.json > /dev/full 2> err || code=$?
