@@ -9,6 +9,8 @@ import ./sheet { Sheet }
 import ./variator { Hundredths }
 import ./verdict { Fault }
 
+const max_input_bytes = 10_000_000
+
 // Picks roller weights and a rear spring for a scooter's belt transmission.
 type Command =
   | rank(file: cli.File, Rank)  // rank the stocked combinations by fuel use
@@ -39,7 +41,11 @@ data Answer { text: Text, is_rejected: Bool = false }
 data Mistake { message: Text }
 
 fn load(file: cli.File) -> Sheet {
-  source = io.read(file.path()) catch e { fail Mistake { message: e.unquoted() } }
+  source = io.read(file.path(), max_bytes: max_input_bytes) catch e {
+    if e.reason is not :too_large { fail Mistake { message: e.unquoted() } }
+    fail Mistake { message: "{file}: is over the limit of {max_input_bytes.with_commas()} bytes" }
+  }
+
   sheet.parse(source) catch e { fail Mistake { message: "{file}: {e.message}" } }
 }
 
