@@ -4,6 +4,7 @@ import ./reference
 
 const expected_rank: Str = embed "../test/expected/rank.txt"
 const expected_show: Str = embed "../test/expected/show.txt"
+const expected_help: Str = embed "../test/expected/help.txt"
 const cruise_show: Str = embed "../test/expected/cruise_show.txt"
 const cruise_rank: Str = embed "../test/expected/cruise_rank.txt"
 const cruise_on_limit: Str = embed "../test/expected/cruise_on_limit.txt"
@@ -279,6 +280,15 @@ test "a missing or mistaken file is reported" with scenarios {
       == refused("nowhere: no such file or folder")
     expect run_command("show ojek.json --rollers 12 --spring soft")
       == refused("ojek.json: scooter: is needed")
+  })
+}
+
+test "help goes to standard output, and a mistaken command line doesn't" with scenarios {
+  with_sheet("", () => {
+    expect run_command("--help") == CommandResult { stdout: expected_help }
+    expect run_command("rank --help").stdout.starts_with("usage: rollers rank [options] FILE\n")
+    expect run_command("") == refused("a command is needed (see --help)")
+    expect run_command("rank") == refused("too few arguments for FILE: expected 1 (see --help)")
   })
 }
 

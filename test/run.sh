@@ -46,9 +46,12 @@ for command in rank "show --rollers 18 --spring 1500rpm"; do
 done
 
 if [ -w /dev/full ]; then
-  code=0
-  "$PROGRAM" rank ojek.json > /dev/full 2> err || code=$?
-  [ "$code" = 3 ] || { echo "a full disk gave exit code $code, not 3"; exit 1; }
+  for command in "rank ojek.json" "show ojek.json --rollers 18 --spring soft" example \
+      --help help "rank --help" "show -h"; do
+    code=0
+    "$PROGRAM" $command > /dev/full 2> err || code=$?
+    [ "$code" = 3 ] || { echo "$command: a full disk gave exit code $code, not 3"; exit 1; }
+  done
 fi
 
 # A wholesaler's stock: every quarter gram from 5 to 30, and 24 springs, in a 12-slot variator.
