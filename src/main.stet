@@ -145,15 +145,25 @@ fn run(command: Command) -> Answer {
   }
 }
 
-fn main() -> u8 {
-  command = cli.read<Command>("rollers") catch e { return cli.report(e) }
-  answer = run(command) catch e {
-    return io.report(2, "rollers: {system.unquoted_line(e.message)}")
-  }
-
+// Prints the answer, and returns the exit code.
+fn print(answer: Answer) -> u8 {
   io.with_stdout(add => add(answer.text)) catch e {
     return io.report(3, "rollers: the output is incomplete: {e}")
   }
 
   if answer.is_rejected { 1 } else { 0 }
+}
+
+fn main() -> u8 {
+  // If the library printed the help, losing it would end the program with 101.
+  command = cli.read<Command>("rollers", prints_help: false) catch e {
+    if e.reason is not :help { return cli.report(e) }
+    return print(Answer { text: e.help.map(line => "{line.unquoted()}\n").join("") })
+  }
+
+  answer = run(command) catch e {
+    return io.report(2, "rollers: {system.unquoted_line(e.message)}")
+  }
+
+  print(answer)
 }
