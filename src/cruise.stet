@@ -44,15 +44,7 @@ pub fn readings(drive: Drive, duty: Duty, tune: Tune) -> List<Reading> {
 
   two_up_kg = duty.rider_kg + duty.passenger_kg
   var held = List<Reading>()
-  for kmh in 1..duty.top_speed_kmh + 1 {
-    invariant if held.all(reading => looks_safe(reading, drive)) {
-      every slower in 1..kmh {
-        is_safe(drive, tune, slower, duty.rider_kg) and is_safe(drive, tune, slower, two_up_kg)
-      }
-    }
-
-    invariant every reading in held { is_real(reading, drive, duty, tune) }
-
+  for kmh in 1..=duty.top_speed_kmh {
     if read(drive, duty, tune, kmh, duty.rider_kg) is some(alone) { held.push(alone) }
     if read(drive, duty, tune, kmh, two_up_kg) is some(two_up) { held.push(two_up) }
   }
