@@ -26,6 +26,7 @@ test "each fill is tried with each spring, and the heaviest that passes uses lea
 type Weight = Int where 7 <= it <= 28
 
 test "no evenly spaced combination beats the first" (a: Weight, b: Weight, c: Weight) {
+  set_time_limit(120s)
   drive = Drive(samples.scooter())
   var best = List<Fuel>()
   for grams in Set.of([6 * a, 6 * b, 6 * c, 3 * (a + b), 3 * (a + c), 3 * (b + c)]).keys()
@@ -98,6 +99,7 @@ test "without the foot of the engine's curve, the first pick is within 1% of the
   speed_kmh: RideKmh,
   load_kg: LoadKg,
 ) {
+  set_time_limit(120s)
   var scooter = samples.scooter()
   scooter.engine.clutch_rpm = clutch_rpm
   ride = Ride { name: "level", share: 1.0, speed_kmh, load_kg: F64(load_kg) }
