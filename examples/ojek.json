@@ -71,20 +71,27 @@
 
   "stock": {
     // A set has one roller for every slot. grams is the weight of one roller.
+    // Only swap needs the prices. Money is whole, in any one currency.
     "rollers": [
-      { "grams": 8, "sets": 2 },
-      { "grams": 10, "sets": 3 },
-      { "grams": 12, "sets": 4 },
+      { "grams": 8, "sets": 2, "price": 55000 },
+      { "grams": 10, "sets": 3, "price": 55000 },
+      { "grams": 12, "sets": 4, "price": 60000 },
       { "grams": 13, "sets": 0 },
-      { "grams": 15, "sets": 5 },
-      { "grams": 18, "sets": 1 }
+      { "grams": 15, "sets": 5, "price": 65000 },
+      { "grams": 18, "sets": 1, "price": 80000 }
     ],
     // The preload is the spring's push as fitted, with the rear pulley shut.
     "springs": [
-      { "name": "soft", "preload_n": 130, "rate_n_per_mm": 4 },
-      { "name": "standard", "preload_n": 260, "rate_n_per_mm": 7 },
-      { "name": "1500rpm", "preload_n": 340, "rate_n_per_mm": 9 },
-      { "name": "2000rpm", "preload_n": 430, "rate_n_per_mm": 11 }
+      { "name": "soft", "preload_n": 130, "rate_n_per_mm": 4, "price": 70000 },
+      { "name": "standard", "preload_n": 260, "rate_n_per_mm": 7, "price": 75000 },
+      { "name": "1500rpm", "preload_n": 340, "rate_n_per_mm": 9, "price": 110000 },
+      { "name": "2000rpm", "preload_n": 430, "rate_n_per_mm": 11, "price": 120000 }
     ]
-  }
+  },
+
+  // Only swap needs the rest. These are the parts that the rider arrives with, which needn't be in
+  // stock. The rollers repeat around the pulley, so [12, 15] would alternate two weights.
+  "fitted": { "rollers": [13], "spring": { "preload_n": 260, "rate_n_per_mm": 7 } },
+  // Labor is paid once for a swap, and km is how far the parts will be ridden.
+  "costs": { "fuel_per_l": 10000, "labor": 35000, "km": 20000 }
 }

@@ -92,14 +92,7 @@ fn parts(loaded: Sheet, options: Show) -> (Fill, Spring) {
   slots = loaded.drive.scooter.variator.slots
   pattern = parse_pattern(options.rollers)
   fill = Fill.repeating(pattern, slots, loaded.stock.rollers) catch refusal {
-    fail Mistake {
-      message: match refusal {
-        :not_full => "{pattern.size} weights can't be repeated to fill {slots} slots"
-        :uneven =>
-          "each weight must be spaced evenly around the pulley, and be there at least twice"
-        :out_of_stock(grams) => "no set of {report.plain(grams)} g rollers is in stock"
-      },
-    }
+    fail Mistake { message: report.refusal(refusal, pattern, slots) }
   }
 
   springs = loaded.stock.springs

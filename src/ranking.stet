@@ -3,12 +3,13 @@ import parallel
 import ./drive { Drive, Newtons, SpringRate, Tune }
 import ./duty { Duty, Kmh, Name }
 import ./fuel { Fuel }
+import ./money { Money }
 import ./reach
 import ./rollers { Fill, Shelf }
 import ./verdict { Fault, Verdict }
 
 // The preload is the spring's push as fitted, with the rear pulley shut.
-pub data Spring { name: Name, preload_n: Newtons, rate_n_per_mm: SpringRate }
+pub data Spring { name: Name, preload_n: Newtons, rate_n_per_mm: SpringRate, price: Money? = none }
 
 pub type Springs = List<Spring>
   where it.size > 0, "needs at least one spring",
@@ -18,6 +19,9 @@ pub type Shelves = List<Shelf>
   where it.any(shelf => shelf.sets > 0), "no set of rollers is in stock"
 
 pub data Stock { rollers: Shelves, springs: Springs }
+
+// The parts that a rider arrives with.
+pub data Fitted { fill: Fill, spring: Spring }
 
 pub data Trial {
   fill: Fill,

@@ -2,7 +2,7 @@
 import unicode { Align }
 import ./fuel { Fuel, Leg }
 import ./ranking { Ranking, Trial }
-import ./rollers { Fill }
+import ./rollers { Fill, Grams, Refusal }
 import ./sheet { Sheet }
 import ./sweep { Reading }
 import ./verdict { Fault, Verdict }
@@ -166,6 +166,15 @@ fn ride_table(legs: [Leg]) -> Text {
   ])
 
   unicode.format_table([heading] + rows, [:left, :right, :right, :right, :right, :right])
+}
+
+// Says why a pattern can't fill the slots.
+pub fn refusal(reason: Refusal, pattern: [Grams], slots: Int) -> Text {
+  match reason {
+    :not_full => "{pattern.size} weights can't be repeated to fill {slots} slots"
+    :uneven => "each weight must be spaced evenly around the pulley, and be there at least twice"
+    :out_of_stock(grams) => "no set of {plain(grams)} g rollers is in stock"
+  }
 }
 
 // Such as "3 x 12 g + 3 x 15 g".

@@ -1,10 +1,11 @@
 // The ways to fill a variator's slots from stock.
+import ./money { Money }
 import ./variator { Hundredths, SlotCount }
 
 pub type Grams = Hundredths where 0.1 <= it <= 1000
 
 // A set has one roller of this weight for every slot.
-pub data Shelf { grams: Grams, sets: Size }
+pub data Shelf { grams: Grams, sets: Size, price: Money? = none }
 
 // The weight in each slot, in order around the pulley.
 pub type Fill { pub readonly slots: List<Grams> }
@@ -76,6 +77,13 @@ pub fn Fill.repeating(pattern: [Grams], slot_count: SlotCount, stock: [Shelf]) -
   }
 
   Fill(slots, slot_count, stock)
+}
+
+// Rollers that are already on a scooter have to be spaced evenly too, but needn't be in stock.
+pub fn Fill.fitted(pattern: [Grams], slot_count: SlotCount) -> Fill {
+  claim if succeeds { result.slots.size == slot_count }
+
+  Fill.repeating(pattern, slot_count, pattern.map(grams => Shelf { grams, sets: 1 }))
 }
 
 pub fn Fill.total_grams(self) -> Hundredths {

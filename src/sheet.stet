@@ -1,16 +1,24 @@
 // Reads the file that a mechanic fills in.
 import json { Json }
-import ./drive { Drive, Scooter }
+import ./drive { Drive, Newtons, Scooter, SpringRate }
 import ./duty { Duty }
-import ./ranking { Stock }
+import ./money { Costs }
+import ./ranking { Fitted, Spring, Stock }
+import ./report
+import ./rollers { Fill, Grams }
+import ./variator { SlotCount }
 
 pub const example: Str = embed "../examples/ojek.json"
 
-data Written { scooter: Scooter, duty: Duty, stock: Stock }
+const fitted_name: Str = "fitted"
+
+data Written { scooter: Scooter, duty: Duty, stock: Stock, fitted: WrittenParts?, costs: Costs? }
+data WrittenParts { rollers: List<Grams>, spring: WrittenSpring }
+data WrittenSpring { preload_n: Newtons, rate_n_per_mm: SpringRate }
 
 Written is Json
 
-pub data Sheet { drive: Drive, duty: Duty, stock: Stock }
+pub data Sheet { drive: Drive, duty: Duty, stock: Stock, fitted: Fitted?, costs: Costs? }
 pub data Invalid { message: Text }
 
 // Unknown names are refused, or a misspelled `load_kg` would quietly leave a passenger behind.
@@ -23,7 +31,23 @@ pub fn parse(source: [u8]) -> Sheet {
     fail Invalid { message: "scooter.pulleys: {misfit.message}" }
   }
 
-  Sheet { drive, duty: written.duty, stock: written.stock }
+  fitted = written.fitted.map(parts => fit(parts, written.scooter.variator.slots, written.stock))
+  Sheet { drive, duty: written.duty, stock: written.stock, fitted, costs: written.costs }
+}
+
+fn fit(parts: WrittenParts, slots: SlotCount, stock: Stock) -> Fitted {
+  fill = Fill.fitted(parts.rollers, slots) catch refusal {
+    fail Invalid { message: "fitted.rollers: {report.refusal(refusal, parts.rollers, slots)}" }
+  }
+
+  if stock.springs.find_where(spring => spring.name == fitted_name) is some(at) {
+    fail Invalid {
+      message: "stock.springs[{at}].name: can't be {fitted_name}, which names the fitted spring",
+    }
+  }
+
+  WrittenSpring { preload_n, rate_n_per_mm } = parts.spring
+  Fitted { fill, spring: Spring { name: fitted_name, preload_n, rate_n_per_mm } }
 }
 
 fn decode(source: [u8]) -> Written {

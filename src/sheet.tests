@@ -52,3 +52,49 @@ test "figures that contradict each other are refused" {
     == "duty: the climb is faster than top_speed_kmh"
   expect complaint(`"2000rpm"`, `"soft"`) == "stock.springs: two springs have the same name"
 }
+
+test "prices, fitted parts and costs are read, and the fitted rollers needn't be in stock" {
+  sheet = parse(example.replace("[13]", "[14, 12.5]"))
+  expect sheet.stock.rollers[0].price == 55_000 and sheet.stock.rollers[3].price is none
+  expect sheet.stock.springs[3].price == 120_000
+  expect sheet.costs == Costs { fuel_per_l: 10_000, labor: 35_000, km: 20_000 }
+
+  fitted = sheet.fitted else panic("the example has fitted parts")
+  expect fitted.fill.slots == [14, 12.5, 14, 12.5, 14, 12.5]
+  expect fitted.spring == Spring { name: "fitted", preload_n: 260.0, rate_n_per_mm: 7.0 }
+}
+
+test "money and km are whole, and within their ranges" {
+  (field, written, low, high) = each(
+    ("stock.rollers[0].price", `"price": 55000`, 0, 100_000_000),
+    ("stock.springs[0].price", `"price": 70000`, 0, 100_000_000),
+    ("costs.fuel_per_l", `"fuel_per_l": 10000`, 1, 100_000_000),
+    ("costs.labor", `"labor": 35000`, 0, 100_000_000),
+    ("costs.km", `"km": 20000`, 1, 1_000_000),
+  )
+
+  name = written.cut(' ').0
+  expect complaint(written, "{name} {each(low, high)}") == "none"
+  expect complaint(written, "{name} {each(low - 1, high + 1)}")
+    == "{field}: must be {low} to {high}"
+  expect complaint(written, "{name} 1.5") == "{field}: must be a whole number"
+}
+
+test "a mistake in the fitted parts or the costs is named" {
+  expect complaint("[13]", "[]") == "fitted.rollers: 0 weights can't be repeated to fill 6 slots"
+  expect complaint("[13]", "[8, 10, 12, 15]")
+    == "fitted.rollers: 4 weights can't be repeated to fill 6 slots"
+  expect complaint("[13]", "[13, 13, 15]")
+    == "fitted.rollers: each weight must be spaced evenly around the pulley, and be there at least twice"
+  expect complaint("[13]", "[13, 0]") == "fitted.rollers[1]: must be 0.1 to 1000"
+  expect complaint(`{ "preload_n": 260,`, `{`) == "fitted.spring.preload_n: is needed"
+  expect complaint(`"labor": 35000,`, "") == "costs.labor: is needed"
+}
+
+test "a stocked spring may be called fitted only if nothing is" {
+  expect complaint(`"1500rpm"`, `"fitted"`)
+    == "stock.springs[2].name: can't be fitted, which names the fitted spring"
+
+  unfitted = example.replace(`"fitted":`, "//").replace(`"1500rpm"`, `"fitted"`)
+  expect parse(unfitted).stock.springs[2].name == "fitted"
+}

@@ -58,7 +58,7 @@ fi
 awk '
   /"slots"/ { sub(/6/, "12") }
   { print }
-  /"rollers": \[/ {
+  /"rollers": \[$/ {
     for (quarters = 20; quarters <= 120; quarters++)
       printf "{\"grams\": %d.%02d, \"sets\": 1},\n", quarters / 4, quarters % 4 * 25
   }
