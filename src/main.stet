@@ -23,8 +23,10 @@ data Rank {
 }
 
 data Show {
-  rollers: Text,       // grams per roller, repeated around the pulley: 12, or 12,15 to alternate
-  spring: Text,        // a spring in the stock
+  // grams per roller, repeated around the pulley: 12, or 12,15 to alternate (what's fitted by
+  // default)
+  rollers: Text?,
+  spring: Text?,       // a spring in the stock, or fitted (the default)
   step: Positive = 5,  // the gap between rows
 }
 
@@ -81,24 +83,47 @@ fn parse_pattern(text: Str) -> List<Grams> {
   })
 }
 
-// Finds the rollers and the spring that the options name.
+// Finds the rollers and the spring that the options name. Each defaults to what's fitted.
 fn parts(loaded: Sheet, options: Show) -> (Fill, Spring) {
   claim if succeeds {
-    rollers.is_from_stock(result.0.slots, loaded.drive.scooter.variator.slots, loaded.stock.rollers)
-      and result.1.name == options.spring
-      and any spring in loaded.stock.springs { identical(result.1, spring) }
+    rollers.is_at_hand(
+      result.0.slots,
+      loaded.drive.scooter.variator.slots,
+      loaded.stock.rollers,
+      loaded.fitted_rollers(),
+    )
+  }
+
+  claim if succeeds {
+    result.1.name == (options.spring else sheet.fitted_name)
+      and ((loaded.fitted is some(fitted) and identical(result.1, fitted.spring))
+        or any spring in loaded.stock.springs { identical(result.1, spring) })
+  }
+
+  if loaded.fitted is none {
+    if options.rollers is none { fail Mistake { message: "--rollers is needed (see --help)" } }
+    if options.spring is none { fail Mistake { message: "--spring is needed (see --help)" } }
   }
 
   slots = loaded.drive.scooter.variator.slots
-  pattern = parse_pattern(options.rollers)
-  fill = Fill.repeating(pattern, slots, loaded.stock.rollers) catch refusal {
-    fail Mistake { message: report.refusal(refusal, pattern, slots) }
+  fitted_rollers = loaded.fitted_rollers()
+  pattern = if options.rollers is some(text) {
+    parse_pattern(text)
+  } else {
+    loaded.fitted_rollers()
   }
 
+  fill = Fill.repeating(pattern, slots, loaded.stock.rollers, fitted_rollers) catch refusal {
+    fail Mistake { message: report.refusal(refusal, pattern, slots, fitted_rollers) }
+  }
+
+  name = options.spring else sheet.fitted_name
+  if loaded.fitted is some(fitted) and name == fitted.spring.name { return (fill, fitted.spring) }
+
   springs = loaded.stock.springs
-  spring = springs.first_where(stocked => stocked.name == options.spring) else {
+  spring = springs.first_where(stocked => stocked.name == name) else {
     names = springs.map(stocked => stocked.name).join(", ")
-    fail Mistake { message: "no spring is named {options.spring}; the stock has {names}" }
+    fail Mistake { message: "no spring is named {name}; the stock has {names}" }
   }
 
   (fill, spring)

@@ -13,6 +13,7 @@ const warning_rank: Str = embed "../test/expected/warning_rank.txt"
 const warning_unlisted: Str = embed "../test/expected/warning_unlisted.txt"
 const raised_rank: Str = embed "../test/expected/raised_rank.txt"
 const rejected_show: Str = embed "../test/expected/rejected_show.txt"
+const fitted_show: Str = embed "../test/expected/fitted_show.txt"
 
 // Runs a test's commands on a machine that has this text in ojek.json.
 fn with_sheet(text: Str, scene: fn()) {
@@ -259,8 +260,10 @@ test "whatever passes and still gains at the top speed is warned of, and nothing
   }
 }
 
+fn unfitted() -> Text { sheet.example.replace(`"fitted":`, "//") }
+
 test "show refuses what can't be fitted from stock" with scenarios {
-  with_sheet(sheet.example, () => {
+  with_sheet(unfitted(), () => {
     expect run_command("show ojek.json --spring soft --rollers 13")
       == refused("no set of 13 g rollers is in stock")
     expect run_command("show ojek.json --spring soft --rollers 12,12,15")
@@ -271,6 +274,63 @@ test "show refuses what can't be fitted from stock" with scenarios {
       == refused("--rollers takes weights from 0.1 to 1000 g, such as 12 or 12,13.5")
     expect run_command("show ojek.json --spring red --rollers 12")
       == refused("no spring is named red; the stock has soft, standard, 1500rpm, 2000rpm")
+  })
+}
+
+test "with nothing fitted, show needs both the rollers and the spring" with scenarios {
+  with_sheet(unfitted(), () => {
+    expect run_command("show ojek.json") == refused("--rollers is needed (see --help)")
+    expect run_command("show ojek.json --spring soft")
+      == refused("--rollers is needed (see --help)")
+    expect run_command("show ojek.json --rollers 12") == refused("--spring is needed (see --help)")
+    expect run_command("show ojek.json --rollers 12 --spring fitted")
+      == refused("no spring is named fitted; the stock has soft, standard, 1500rpm, 2000rpm")
+  })
+}
+
+test "show defaults to what's fitted, which needn't be in stock" with scenarios {
+  with_sheet(sheet.example, () => {
+    spring = each("", " --spring fitted")
+    expect run_command("show ojek.json --rollers 13,18 --step 30{spring}")
+      == CommandResult { stdout: fitted_show }
+    expect run_command("show ojek.json{spring}").stdout.starts_with(
+      "Rollers    6 x 13 g, 78 g in all\nIn order   13 13 13 13 13 13\nSpring     fitted\n"
+    )
+
+    expect run_command("show ojek.json --spring standard").stdout
+      == run_command("show ojek.json").stdout.replace("fitted", "standard")
+  })
+}
+
+// Three weights are fitted, of which only one is in stock, and so is a spring like the fitted one.
+fn mixed() -> Text {
+  parts = `
+    "stock": {
+      "rollers": [
+        { "grams": 10, "sets": 1, "price": 55000 },
+        { "grams": 13, "sets": 0 },
+        { "grams": 18, "sets": 1, "price": 80000 },
+        { "grams": 18, "sets": 2, "price": 72000 },
+        { "grams": 18, "sets": 0, "price": 1000 },
+        { "grams": 16, "sets": 1, "price": 200000 }
+      ],
+      "springs": [{ "name": "1500rpm", "preload_n": 340, "rate_n_per_mm": 9, "price": 110000 }]
+    },
+    "fitted": { "rollers": [10, 13, 15], "spring": { "preload_n": 340, "rate_n_per_mm": 9 } },
+    "costs": { "fuel_per_l": 12950, "labor": 35000, "km": 12345 }
+    `
+
+  head = sheet.example.cut_text(`"stock": {`).0
+  up_to(60, "{head}{parts}}")
+}
+
+test "show takes no more of a weight than are fitted, unless it's in stock" with scenarios {
+  with_sheet(mixed(), () => {
+    expect run_command("show ojek.json --rollers 13,18 --spring fitted")
+      == refused("no set of 13 g rollers is in stock, and only 2 are fitted")
+    expect run_command("show ojek.json --rollers 14")
+      == refused("no set of 14 g rollers is in stock")
+    expect run_command("show ojek.json --rollers {each("13,15,18", "10,18")}").exit_code == 0
   })
 }
 

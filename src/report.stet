@@ -169,11 +169,15 @@ fn ride_table(legs: [Leg]) -> Text {
 }
 
 // Says why a pattern can't fill the slots.
-pub fn refusal(reason: Refusal, pattern: [Grams], slots: Int) -> Text {
+pub fn refusal(reason: Refusal, pattern: [Grams], slots: Int, fitted: [Grams] = []) -> Text {
   match reason {
     :not_full => "{pattern.size} weights can't be repeated to fill {slots} slots"
     :uneven => "each weight must be spaced evenly around the pulley, and be there at least twice"
-    :out_of_stock(grams) => "no set of {plain(grams)} g rollers is in stock"
+    :out_of_stock(grams) => {
+      have = fitted.count(each => each == grams)
+      "no set of {plain(grams)} g rollers is in stock"
+        + if have > 0 { ", and only {have} are fitted" } else { "" }
+    }
   }
 }
 

@@ -33,15 +33,34 @@ pub spec fn is_from_stock(slots: [Grams], slot_count: Int, stock: [Shelf]) -> Bo
   }
 }
 
+// No slot is empty, and each weight is either in stock or is already fitted in that number.
+pub spec fn is_at_hand(slots: [Grams], slot_count: Int, stock: [Shelf], fitted: [Grams]) -> Bool {
+  slots.size == slot_count and every grams in slots {
+    slots.count(each => each == grams) <= fitted.count(each => each == grams)
+      or any shelf in stock { shelf.grams == grams and shelf.sets >= 1 }
+  }
+}
+
+// A weight is free if a fill takes no more of it than are fitted.
+fn is_free(grams: Grams, taken: Int, fitted: [Grams]) -> Bool {
+  taken <= fitted.count(each => each == grams)
+}
+
 pub type Refusal = not_full | uneven | out_of_stock(Grams)
 
-pub fn Fill.new(take slots: List<Grams>, slot_count: SlotCount, stock: [Shelf]) -> Fill {
-  claim succeeds == (is_from_stock(old slots, slot_count, stock) and evenly_spaced(old slots))
+pub fn Fill.new(
+  take slots: List<Grams>,
+  slot_count: SlotCount,
+  stock: [Shelf],
+  fitted: [Grams] = [],
+) -> Fill {
+  claim succeeds == (is_at_hand(old slots, slot_count, stock, fitted) and evenly_spaced(old slots))
   claim if succeeds { result.slots == old slots }
 
   if slots.size != slot_count { fail Refusal.not_full }
   for at, grams in slots {
-    if not stock.any(shelf => shelf.grams == grams and shelf.sets > 0) {
+    is_stocked = stock.any(shelf => shelf.grams == grams and shelf.sets > 0)
+    if not is_stocked and not is_free(grams, slots.count(each => each == grams), fitted) {
       fail Refusal.out_of_stock(grams)
     }
 
@@ -62,8 +81,13 @@ fn has_even_gaps(slots: [Grams], at: Size) -> Bool {
 }
 
 // Goes around the pulley with a pattern such as 12, 14, until every slot has a roller.
-pub fn Fill.repeating(pattern: [Grams], slot_count: SlotCount, stock: [Shelf]) -> Fill {
-  claim if succeeds { is_from_stock(result.slots, slot_count, stock) }
+pub fn Fill.repeating(
+  pattern: [Grams],
+  slot_count: SlotCount,
+  stock: [Shelf],
+  fitted: [Grams] = [],
+) -> Fill {
+  claim if succeeds { is_at_hand(result.slots, slot_count, stock, fitted) }
   claim if succeeds {
     weigh(result.slots) == repeated(weigh(pattern), pattern.size, slot_count)
   }
@@ -76,7 +100,7 @@ pub fn Fill.repeating(pattern: [Grams], slot_count: SlotCount, stock: [Shelf]) -
     slots.extend(pattern)
   }
 
-  Fill(slots, slot_count, stock)
+  Fill(slots, slot_count, stock, fitted)
 }
 
 // Rollers that are already on a scooter have to be spaced evenly too, but needn't be in stock.

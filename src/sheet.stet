@@ -10,7 +10,7 @@ import ./variator { SlotCount }
 
 pub const example: Str = embed "../examples/ojek.json"
 
-const fitted_name: Str = "fitted"
+pub const fitted_name: Str = "fitted"
 
 data Written { scooter: Scooter, duty: Duty, stock: Stock, fitted: WrittenParts?, costs: Costs? }
 data WrittenParts { rollers: List<Grams>, spring: WrittenSpring }
@@ -20,6 +20,9 @@ Written is Json
 
 pub data Sheet { drive: Drive, duty: Duty, stock: Stock, fitted: Fitted?, costs: Costs? }
 pub data Invalid { message: Text }
+
+// The fitted roller in each slot. There are none if the file doesn't say what's fitted.
+pub fn Sheet.fitted_rollers(self) -> List<Grams> { @fitted?.fill.slots else [] }
 
 // Unknown names are refused, or a misspelled `load_kg` would quietly leave a passenger behind.
 pub fn parse(source: [u8]) -> Sheet {
