@@ -1,5 +1,6 @@
 // The ways to fill a variator's slots from stock.
 import ./money { Money }
+import ./supply { Supply }
 import ./variator { Hundredths, SlotCount }
 
 pub type Grams = Hundredths where 0.1 <= it <= 1000
@@ -42,7 +43,7 @@ pub spec fn is_at_hand(slots: [Grams], slot_count: Int, stock: [Shelf], fitted: 
 }
 
 // A weight is free if a fill takes no more of it than are fitted.
-fn is_free(grams: Grams, taken: Int, fitted: [Grams]) -> Bool {
+pub fn is_free(grams: Grams, taken: Int, fitted: [Grams]) -> Bool {
   taken <= fitted.count(each => each == grams)
 }
 
@@ -146,18 +147,25 @@ pub fn stocked_fills(slot_count: SlotCount, stock: [Shelf]) -> List<Fill> {
   spec stocked = stock.filter(shelf => shelf.sets > 0).map(shelf => shelf.grams)
   claim covers_mixes(result.map(fill => weigh(fill.slots)), slot_count, stocked)
 
-  weights = Set.of(stock.filter(shelf => shelf.sets > 0).map(shelf => shelf.grams)).keys().sorted()
-  by_total = simplest_patterns(slot_count, weights)
-  totals = by_total.keys().sorted()
-  fills = totals.map(total => {
-    Fill.repeating(by_total[total].1, slot_count, stock) catch _ {
-      panic("each pattern is even and stocked")
+  simplest_fills(slot_count, Supply.unpriced(stock))
+}
+
+// Returns one fill for each total weight that a rider can have, lightest first. It's the fitted
+// one, else the cheapest, and then the simplest.
+pub fn cheapest_fills(slot_count: SlotCount, stock: [Shelf], fitted: Fill) -> List<Fill> {
+  others = simplest_fills(slot_count, Supply(stock, fitted.slots))
+    .filter(fill => fill.total_grams() != fitted.total_grams())
+
+  (others + [fitted]).sorted_by(fill => fill.total_grams())
+}
+
+fn simplest_fills(slot_count: SlotCount, supply: Supply) -> List<Fill> {
+  by_total = simplest_patterns(slot_count, supply)
+  by_total.keys().sorted().map(total => {
+    Fill.repeating(by_total[total].1, slot_count, supply.stock, supply.fitted) catch _ {
+      panic("each pattern is even and at hand")
     }
   })
-
-  prove every grams in stocked { weights.has(grams) }
-  proof still_covered(by_total.keys(), totals, slot_count, weights, stocked)
-  fills
 }
 
 proof fn still_covered(
@@ -194,7 +202,11 @@ pub spec fn covers_trio(totals: [Int], slot_count: Int, a: Grams, b: Grams, c: G
 }
 
 // The simplest pattern that's been offered of each total weight.
-type Simplest { slot_count: SlotCount, by_total: Map<Int, (Effort, List<Grams>)> = Map() }
+type Simplest {
+  slot_count: SlotCount,
+  supply: Supply,
+  by_total: Map<Int, (Effort, List<Grams>)> = Map(),
+}
   claim every total, kept in @by_total {
     total == repeated(weigh(kept.1), kept.1.size, @slot_count)
   }
@@ -210,13 +222,18 @@ fn Simplest.offer(edit self, sets: Int, pattern: [Grams]) {
   if repeats < 2 or @slot_count % pattern.size != 0 { return }
 
   total = pattern.sum(grams => grams.units) * repeats
-  effort = (sets, spread(pattern))
-  if @by_total.get(total) is some((least, _)) and least <= effort { return }
+  gap = spread(pattern)
+  least = @by_total.get(total).map(kept => kept.0)
+
+  // Pricing is the slow part, so it's skipped for a pattern that would lose even if it were free.
+  if least is some(best) and best <= (0, sets, gap) { return }
+  effort = (@supply.price(pattern, repeats) else return, sets, gap)
+  if least is some(best) and best <= effort { return }
   @by_total[total] = (effort, copy pattern)
 }
 
-// The number of sets to open, and then the gap between the lightest roller and the heaviest.
-type Effort = (Int, Int)
+// The price, the number of weights, and then the gap between the lightest roller and the heaviest.
+type Effort = (Int, Int, Int)
 
 fn spread(pattern: [Grams]) -> Int {
   (pattern.max() else panic("it isn't empty")).units
@@ -225,11 +242,12 @@ fn spread(pattern: [Grams]) -> Int {
 
 // Up to three weights can only be spaced evenly in these ways: one alone, halves, thirds, or a half
 // and two quarters.
-fn simplest_patterns(slot_count: SlotCount, weights: [Grams]) -> Map<Int, (Effort, List<Grams>)> {
+fn simplest_patterns(slot_count: SlotCount, supply: Supply) -> Map<Int, (Effort, List<Grams>)> {
   claim every total, kept in result { total == repeated(weigh(kept.1), kept.1.size, slot_count) }
-  claim covers_mixes(result.keys(), slot_count, weights)
+  claim covers_mixes(result.keys(), slot_count, supply.weights())
 
-  var found = Simplest { slot_count }
+  weights = supply.weights()
+  var found = Simplest { slot_count, supply }
   for i, a in weights {
     invariant covers_mixes(found.by_total.keys(), slot_count, weights[..i])
 

@@ -1,0 +1,24 @@
+const stock: List<Shelf> = [
+  Shelf { grams: 10, sets: 1, price: 55 },
+  Shelf { grams: 13, sets: 0 },
+  Shelf { grams: 18, sets: 1, price: 80 },
+  Shelf { grams: 18, sets: 2, price: 72 },
+  Shelf { grams: 18, sets: 0, price: 1 },
+  Shelf { grams: 18, sets: 1, price: 75 },
+]
+
+fn supply() -> Supply { Supply(stock, [10, 13, 15, 10, 13, 15]) }
+
+test "a set costs the lowest price at which it's in stock, and is bought once" {
+  expect supply().price([18], 6) == 72
+  expect supply().price([18, 10, 18, 10, 18, 10]) == 55 + 72
+  expect supply().sets_to_buy([18, 10, 18, 10, 18, 10]) == [10, 18]
+}
+
+test "a weight is free up to the number that are fitted" {
+  expect supply().price([10, 13, 15], 2) == 0
+  expect supply().price([10, 13, 18], 2) == 72
+  expect supply().price([10], 6) == 55
+  expect supply().price([13, 18], 3) is none
+  expect supply().weights() == [10, 13, 15, 18]
+}
