@@ -76,7 +76,7 @@ pub fn Trial.fuel(self) -> Fuel {
 }
 
 // Returns the trials by spring, and then by fill.
-fn try_each(drive: Drive, duty: Duty, fills: [Fill], springs: [Spring]) -> List<Trial> {
+pub fn try_each(drive: Drive, duty: Duty, fills: [Fill], springs: [Spring]) -> List<Trial> {
   claim every trial in result {
     (any fill in fills { identical(trial.fill, fill) })
       and (any spring in springs { identical(trial.spring, spring) })
