@@ -6,6 +6,7 @@ import ./ranking { Ranking, Spring, Trial }
 import ./report
 import ./rollers { Fill, Grams }
 import ./sheet { Sheet }
+import ./swap { Advice }
 import ./variator { Hundredths }
 import ./verdict { Fault }
 
@@ -15,6 +16,7 @@ const max_input_bytes = 10_000_000
 type Command =
   | rank(file: cli.File, Rank)  // rank the stocked combinations by fuel use
   | show(file: cli.File, Show)  // show one combination at every speed
+  | swap(file: cli.File, Swap)  // advise whether changing the fitted parts is worth its price
   | example                     // print a file to start from
 
 data Rank {
@@ -30,10 +32,15 @@ data Show {
   step: Positive = 5,  // the gap between rows
 }
 
+data Swap {
+  top: Positive = 10,  // how many to list
+}
+
 type Positive = Int where 1 <= it <= 1_000_000
 
 Command is cli.Cli
 Rank is cli.Cli { top as "--top N" }
+Swap is cli.Cli { top as "--top N" }
 
 Show is cli.Cli {
   rollers as "--rollers GRAMS", spring as "--spring NAME", step as "--step KMH"
@@ -155,10 +162,22 @@ fn show(loaded: Sheet, options: Show) -> Answer {
   Answer { text: report.details(loaded, trial, options.step), is_rejected: not trial.passes() }
 }
 
+fn advise(loaded: Sheet, options: Swap) -> Answer {
+  (fitted, costs) = loaded.for_swap()
+  advice = Advice(loaded.drive, loaded.duty, loaded.stock, fitted, costs)
+  Answer {
+    text: report.choices(loaded, advice, costs, options.top),
+    is_rejected: advice.ranked.is_empty(),
+  }
+}
+
 fn run(command: Command) -> Answer {
   match command {
     :rank(file, options) => rank(load(file), options)
     :show(file, options) => show(load(file), options)
+    :swap(file, options) => advise(load(file), options) catch sheet.Invalid(e) {
+      fail Mistake { message: "{file}: {e.message}" }
+    }
     :example => Answer { text: sheet.example }
   }
 }

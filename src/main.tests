@@ -14,6 +14,10 @@ const warning_unlisted: Str = embed "../test/expected/warning_unlisted.txt"
 const raised_rank: Str = embed "../test/expected/raised_rank.txt"
 const rejected_show: Str = embed "../test/expected/rejected_show.txt"
 const fitted_show: Str = embed "../test/expected/fitted_show.txt"
+const swap_saves: Str = embed "../test/expected/swap_saves.txt"
+const swap_keep: Str = embed "../test/expected/swap_keep.txt"
+const swap_rejected: Str = embed "../test/expected/swap_rejected.txt"
+const swap_mixed: Str = embed "../test/expected/swap_mixed.txt"
 
 // Runs a test's commands on a machine that has this text in ojek.json.
 fn with_sheet(text: Str, scene: fn()) {
@@ -331,6 +335,106 @@ test "show takes no more of a weight than are fitted, unless it's in stock" with
     expect run_command("show ojek.json --rollers 14")
       == refused("no set of 14 g rollers is in stock")
     expect run_command("show ojek.json --rollers {each("13,15,18", "10,18")}").exit_code == 0
+  })
+}
+
+// The example, with these rollers fitted, and a spring of this preload and rate.
+fn fitting(pattern: Str, preload_n: Int = 260, rate: Int = 7) -> Text {
+  sheet.example.replace(
+    `[13], "spring": { "preload_n": 260, "rate_n_per_mm": 7 }`,
+    "[{pattern}], \"spring\": \{\"preload_n\": {preload_n}, \"rate_n_per_mm\": {rate}}",
+  )
+}
+
+test "swap advises the lowest total, and says what it saves, however few are listed"
+    with scenarios {
+  with_sheet(sheet.example, () => {
+    expect run_command("swap ojek.json --top 6") == CommandResult { stdout: swap_saves }
+    expect run_command("swap ojek.json").stdout.lines().size == 4 + 10
+
+    lines = run_command("swap ojek.json --top 1").stdout.lines()
+    expect lines.size == 4 + 1 and lines[..2] == swap_saves.lines()[..2]
+  })
+}
+
+test "swap keeps what's fitted if a swap would only break even" with scenarios {
+  with_sheet(fitting("12, 15").replace(`"labor": 35000`, `"labor": 21000`), () => {
+    expect run_command("swap ojek.json --top 6") == CommandResult { stdout: swap_keep }
+  })
+}
+
+test "swap never keeps parts that are rejected, however frugal they are" with scenarios {
+  with_sheet(fitting("15", 200, 6), () => {
+    expect run_command("swap ojek.json --top 4") == CommandResult { stdout: swap_rejected }
+  })
+}
+
+test "swap reuses fitted rollers, buys at the lowest price and ends with the warning"
+    with scenarios {
+  with_sheet(mixed(), () => {
+    expect run_command("swap ojek.json --top 20") == CommandResult { stdout: swap_mixed }
+  })
+}
+
+test "swap warns for a choice that passed but isn't listed" with scenarios {
+  // The fitted rollers are too light to go as fast as others, and too dear to change.
+  dear = fitting("8", 340, 9).replace(`"labor": 35000`, `"labor": 3500000`)
+  with_sheet(up_to(60, dear), () => {
+    printed = run_command("swap ojek.json --top 1").stdout
+    expect printed.contains("keep what's fitted") and printed.ends_with("top_speed_kmh to 86.\n")
+    expect not run_command("show ojek.json").stdout.ends_with("to 86.\n")
+  })
+}
+
+test "if nothing passes, swap lists nothing and exits with 1" with scenarios {
+  with_sheet(fitting("60", 130, 4).replace(`"grade_percent": 22`, `"grade_percent": 40`), () => {
+    expect run_command("swap ojek.json") == CommandResult {
+      exit_code: 1,
+      stdout: "Fitted: 6 x 60 g, no fuel figure, REJECTED: can't climb the ramp, can't keep up a ride\n"
+        + "Advice: nothing passes.\n",
+    }
+  })
+}
+
+test "nothing pays back if what's fitted has no fuel figure" with scenarios {
+  with_sheet(fitting("60", 130, 4), () => {
+    lines = run_command("swap ojek.json").stdout.lines()
+    expect lines[1] == "Advice: swap to #1, since what's fitted is rejected."
+    expect lines.size == 4 + 10 and lines[4..].all(line => line.words().get(3) == "-")
+  })
+}
+
+test "show passes every choice, with the fuel that swap gives it" {
+  loaded = sheet.parse(each(mixed(), fitting("10, 13, 10, 15").replace(`"slots": 6`, `"slots": 8`)))
+  (fitted, costs) = loaded.for_swap()
+  ranked = Advice(loaded.drive, loaded.duty, loaded.stock, fitted, costs).ranked
+  expect ranked.size >= 13
+  for choice in ranked {
+    grams = choice.trial.fill.slots.map(weight => "{weight}").join(",")
+    shown = show(loaded, Show { rollers: grams, spring: choice.trial.spring.name })
+    expect not shown.is_rejected and shown.text.contains("\nFuel       {choice.trial.fuel()} L")
+  }
+}
+
+test "swap needs both sections and every stocked price, and rank is the same without them"
+    with scenarios {
+  (before, after, field) = each(
+    (`"fitted":`, "//", "fitted"),
+    (`"costs":`, `"costs": null //`, "costs"),
+    (`, "price": 65000`, "", "stock.rollers[4].price"),
+    (`, "price": 75000`, "", "stock.springs[1].price"),
+  )
+
+  with_sheet(sheet.example.replace(before, after), () => {
+    expect run_command("swap ojek.json") == refused("ojek.json: {field}: is needed for swap")
+    expect run_command("rank ojek.json --top 3") == CommandResult { stdout: expected_rank }
+  })
+}
+
+test "a mistake in what's fitted stops every command" with scenarios {
+  with_sheet(fitting("8, 10, 12, 15"), () => {
+    expect run_command("{each("rank", "swap", "show --rollers 12 --spring soft")} ojek.json")
+      == refused("ojek.json: fitted.rollers: 4 weights can't be repeated to fill 6 slots")
   })
 }
 

@@ -1,9 +1,11 @@
 // Words the results for a mechanic.
 import unicode { Align }
 import ./fuel { Fuel, Leg }
+import ./money { Costs }
 import ./ranking { Ranking, Trial }
 import ./rollers { Fill, Grams, Refusal }
 import ./sheet { Sheet }
+import ./swap { Advice, Choice }
 import ./sweep { Reading }
 import ./verdict { Fault, Verdict }
 
@@ -47,18 +49,17 @@ pub fn warning(sheet: Sheet, trials: [Trial]) -> Text {
     + "Raise top_speed_kmh to {needed}.\n"
 }
 
-const trial_heading: List<Text> = ["Rollers", "Total g", "Spring", "Peak rpm", "Belt slip", "Climb"]
+const worst_heading: List<Text> = ["Peak rpm", "Belt slip", "Climb"]
+const trial_heading: List<Text> = ["Rollers", "Total g", "Spring"] + worst_heading
 const trial_alignments: List<Align> = [:left, :right, :left, :right, :right, :right]
 
 fn trial_cells(trial: Trial) -> List<Text> {
-  [
-    fill_name(trial.fill),
-    plain(trial.fill.total_grams()),
-    trial.spring.name,
-    "{trial.verdict.most_rpm.rpm}",
-    "{trial.verdict.most_slip.slip}%",
-    "{trial.verdict.least_climb.climb}%",
-  ]
+  [fill_name(trial.fill), plain(trial.fill.total_grams()), trial.spring.name]
+    + worst_cells(trial.verdict)
+}
+
+fn worst_cells(found: Verdict) -> List<Text> {
+  ["{found.most_rpm.rpm}", "{found.most_slip.slip}%", "{found.least_climb.climb}%"]
 }
 
 fn rank_table(ranked: [Trial]) -> Text {
@@ -83,6 +84,68 @@ fn reason_table(rejected: [Trial]) -> Text {
 fn rejected_table(rejected: [Trial]) -> Text {
   rows = rejected.map(trial => trial_cells(trial) + [reasons(trial.verdict)])
   unicode.format_table([trial_heading + ["Rejected because it"]] + rows, trial_alignments)
+}
+
+// Describes what's fitted, says whether to swap it, and lists the best `top` choices.
+pub fn choices(sheet: Sheet, advice: Advice, costs: Costs, top: Size) -> Text {
+  fitted = advice.fitted
+  used = if fitted.verdict.fuel is some(figure) { "{figure} L/100 km" } else { "no fuel figure" }
+  opening = "Fitted: {fill_name(fitted.fill)}, {used}, {verdict_words(fitted)}\n"
+    + "Advice: {advice_words(advice, costs)}\n"
+
+  if advice.ranked.is_empty() { return opening }
+  "{opening}\n{choice_table(advice.ranked.first_items(top), fitted, costs)}"
+    + warning(sheet, advice.ranked.map(choice => choice.trial))
+}
+
+fn advice_words(advice: Advice, costs: Costs) -> Text {
+  best = advice.ranked.first() else return "nothing passes."
+  if best.is_kept { return "keep what's fitted." }
+  saving = advice.saving() else return "swap to #1, since what's fitted is rejected."
+  "swap to #1, which saves {saving.with_commas()} over {costs.km.with_commas()} km."
+}
+
+fn choice_table(ranked: [Choice], fitted: Trial, costs: Costs) -> Text {
+  heading: List<Text> = [
+    "#", "Total", "Cost", "Pays back", "L/100 km", "Rollers", "Sets to buy", "Spring",
+  ]
+  var rows: List<List<Text>> = [heading + worst_heading]
+  for at, choice in ranked {
+    sets = choice.sets_to_buy.map(grams => "{plain(grams)} g")
+    cells: List<Text> = [
+      "{at + 1}",
+      choice.total.with_commas(),
+      choice.cost.with_commas(),
+      pays_back(choice, fitted, costs),
+      "{choice.trial.fuel()}",
+      fill_name(choice.trial.fill),
+      if sets.is_empty() { "none" } else { sets.join(", ") },
+      choice.trial.spring.name,
+    ]
+
+    rows.push(cells + worst_cells(choice.trial.verdict))
+  }
+
+  unicode.format_table(rows, [
+    :right,
+    :right,
+    :right,
+    :right,
+    :right,
+    :left,
+    :left,
+    :left,
+    :right,
+    :right,
+    :right,
+  ])
+}
+
+fn pays_back(choice: Choice, fitted: Trial, costs: Costs) -> Text {
+  if choice.is_kept { return "-" }
+  before = fitted.verdict.fuel else return "-"
+  km = costs.pays_back_km(choice.cost, before, choice.trial.fuel()) else return "never"
+  "{km.with_commas()} km"
 }
 
 // Describes one combination: its verdict, its readings at every `step_kmh`, and its rides.
@@ -117,7 +180,7 @@ fn summary(sheet: Sheet, trial: Trial) -> List<List<Text>> {
     ["Rollers", "{fill_name(trial.fill)}, {plain(trial.fill.total_grams())} g in all"],
     ["In order", trial.fill.slots.map(grams => plain(grams)).join(" ")],
     ["Spring", trial.spring.name],
-    ["Verdict", if trial.passes() { "passes" } else { "REJECTED: {reasons(found)}" }],
+    ["Verdict", verdict_words(trial)],
     ["Engine", "at most {rpm.rpm} rpm, {place(rpm)} (limit {max_rpm})"],
     ["Belt slip", "at most {slip.slip}% of its grip, {place(slip)} (slips above 100%)"],
     [
@@ -133,6 +196,10 @@ fn summary(sheet: Sheet, trial: Trial) -> List<List<Text>> {
       },
     ],
   ]
+}
+
+fn verdict_words(trial: Trial) -> Text {
+  if trial.passes() { "passes" } else { "REJECTED: {reasons(trial.verdict)}" }
 }
 
 fn place(reading: Reading) -> Text {

@@ -24,6 +24,23 @@ pub data Invalid { message: Text }
 // The fitted roller in each slot. There are none if the file doesn't say what's fitted.
 pub fn Sheet.fitted_rollers(self) -> List<Grams> { @fitted?.fill.slots else [] }
 
+// Returns the two sections that only `swap` needs, once it has checked that the stock is priced.
+pub fn Sheet.for_swap(self) -> (Fitted, Costs) {
+  fitted = @fitted else fail needed("fitted")
+  costs = @costs else fail needed("costs")
+  if @stock.rollers.find_where(shelf => shelf.sets > 0 and shelf.price is none) is some(at) {
+    fail needed("stock.rollers[{at}].price")
+  }
+
+  if @stock.springs.find_where(spring => spring.price is none) is some(at) {
+    fail needed("stock.springs[{at}].price")
+  }
+
+  (fitted, costs)
+}
+
+fn needed(field: Str) -> Invalid { Invalid { message: "{field}: is needed for swap" } }
+
 // Unknown names are refused, or a misspelled `load_kg` would quietly leave a passenger behind.
 pub fn parse(source: [u8]) -> Sheet {
   written = decode(source) catch e {
