@@ -38,8 +38,12 @@ pub spec fn is_from_stock(slots: [Grams], slot_count: Int, stock: [Shelf]) -> Bo
 pub spec fn is_at_hand(slots: [Grams], slot_count: Int, stock: [Shelf], fitted: [Grams]) -> Bool {
   slots.size == slot_count and every grams in slots {
     slots.count(each => each == grams) <= fitted.count(each => each == grams)
-      or any shelf in stock { shelf.grams == grams and shelf.sets >= 1 }
+      or is_stocked(grams, stock)
   }
+}
+
+pub spec fn is_stocked(grams: Grams, stock: [Shelf]) -> Bool {
+  any shelf in stock { shelf.grams == grams and shelf.sets >= 1 }
 }
 
 // A weight is free if a fill takes no more of it than are fitted.
@@ -60,8 +64,8 @@ pub fn Fill.new(
 
   if slots.size != slot_count { fail Refusal.not_full }
   for at, grams in slots {
-    is_stocked = stock.any(shelf => shelf.grams == grams and shelf.sets > 0)
-    if not is_stocked and not is_free(grams, slots.count(each => each == grams), fitted) {
+    has_set = stock.any(shelf => shelf.grams == grams and shelf.sets > 0)
+    if not has_set and not is_free(grams, slots.count(each => each == grams), fitted) {
       fail Refusal.out_of_stock(grams)
     }
 
@@ -93,10 +97,20 @@ pub fn Fill.repeating(
     weigh(result.slots) == repeated(weigh(pattern), pattern.size, slot_count)
   }
 
+  claim if succeeds {
+    every grams: Grams {
+      result.slots.count(each => each == grams)
+        == slot_count / pattern.size * pattern.count(each => each == grams)
+    }
+  }
+
   if pattern.is_empty() or slot_count % pattern.size != 0 { fail Refusal.not_full }
   var slots = List<Grams>()
   for done in 0..slot_count / pattern.size {
     invariant weigh(slots) == weigh(pattern) * done
+    invariant every grams: Grams {
+      slots.count(each => each == grams) == done * pattern.count(each => each == grams)
+    }
 
     slots.extend(pattern)
   }
@@ -126,12 +140,30 @@ pub spec fn repeated(units: Int, size: Int, slot_count: Int) -> Int {
   if size > 0 { units * (slot_count / size) } else { 0 }
 }
 
-// One of the totals is that of such a pattern, unless it can't go around at least twice.
-pub spec fn covers(totals: [Int], slot_count: Int, size: Int, units: Int) -> Bool {
-  size < 1
-    or slot_count % size != 0
-    or slot_count < 2 * size
-    or totals.has(repeated(units, size, slot_count))
+// It goes around the pulley at least twice, and is one weight alone, halves, thirds, or a half and
+// two quarters. Only the number of each weight matters, so each mix is given in just one order.
+pub spec fn is_mix(pattern: [Grams], slot_count: Int) -> Bool {
+  goes_around(pattern, slot_count) and match pattern {
+    [_] => true
+    [a, b] => a < b
+    [a, b, c] => a < b < c
+    [a, b, c, d] => a == c and a != b and a != d and b < d
+    else => false
+  }
+}
+
+spec fn goes_around(pattern: [Grams], slot_count: Int) -> Bool {
+  pattern.size > 0 and slot_count % pattern.size == 0 and slot_count >= 2 * pattern.size
+}
+
+// If this is a mix that the rider can have, one of the fills weighs as much and costs no more.
+pub spec fn is_matched(pattern: [Grams], fills: [Fill], slot_count: Int, supply: Supply) -> Bool {
+  not is_mix(pattern, slot_count)
+    or not supply.can_fill(pattern, slot_count / pattern.size)
+    or any fill in fills {
+      weigh(fill.slots) == repeated(weigh(pattern), pattern.size, slot_count)
+        and supply.bill(fill.slots, 1) <= supply.bill(pattern, slot_count / pattern.size)
+    }
 }
 
 // The weights that it uses, lightest first. It takes one set of each.
@@ -144,61 +176,56 @@ pub fn stocked_fills(slot_count: SlotCount, stock: [Shelf]) -> List<Fill> {
   claim every fill in result { is_from_stock(fill.slots, slot_count, stock) }
 
   // No total is missed, of one weight alone, halves, thirds, or a half and two quarters.
-  spec stocked = stock.filter(shelf => shelf.sets > 0).map(shelf => shelf.grams)
-  claim covers_mixes(result.map(fill => weigh(fill.slots)), slot_count, stocked)
+  claim every pattern: List<Grams> {
+    if is_mix(pattern, slot_count) and pattern.all(grams => is_stocked(grams, stock)) {
+      any fill in result {
+        weigh(fill.slots) == repeated(weigh(pattern), pattern.size, slot_count)
+      }
+    }
+  }
 
   simplest_fills(slot_count, Supply.unpriced(stock))
 }
 
 // Returns one fill for each total weight that a rider can have, lightest first. It's the fitted
 // one, else the cheapest, and then the simplest.
-pub fn cheapest_fills(slot_count: SlotCount, stock: [Shelf], fitted: Fill) -> List<Fill> {
-  others = simplest_fills(slot_count, Supply(stock, fitted.slots))
-    .filter(fill => fill.total_grams() != fitted.total_grams())
+pub fn cheapest_fills(slot_count: SlotCount, supply: Supply, fitted: Fill) -> List<Fill> {
+  require fitted.slots.size == slot_count, supply.fitted == fitted.slots
+
+  claim result.has(fitted)
+  claim every fill in result {
+    is_at_hand(fill.slots, slot_count, supply.stock, fitted.slots)
+  }
+
+  claim every pattern: List<Grams> { is_matched(pattern, result, slot_count, supply) }
+
+  others =
+    simplest_fills(slot_count, supply).filter(fill => fill.total_grams() != fitted.total_grams())
 
   (others + [fitted]).sorted_by(fill => fill.total_grams())
 }
 
 fn simplest_fills(slot_count: SlotCount, supply: Supply) -> List<Fill> {
-  by_total = simplest_patterns(slot_count, supply)
-  by_total.keys().sorted().map(total => {
-    Fill.repeating(by_total[total].1, slot_count, supply.stock, supply.fitted) catch _ {
-      panic("each pattern is even and at hand")
-    }
-  })
-}
+  claim every fill in result {
+    is_at_hand(fill.slots, slot_count, supply.stock, supply.fitted)
+  }
 
-proof fn still_covered(
-  few: [Int],
-  many: [Int],
-  slot_count: Int,
-  weights: [Grams],
-  some_weights: [Grams],
-) {
-  require every total in few { many.has(total) }
-  require every grams in some_weights { weights.has(grams) }
-  require covers_mixes(few, slot_count, weights)
-  claim covers_mixes(many, slot_count, some_weights)
-}
+  claim every pattern: List<Grams> { is_matched(pattern, result, slot_count, supply) }
 
-// The totals cover each weight alone, each two of them and each three.
-pub spec fn covers_mixes(totals: [Int], slot_count: Int, weights: [Grams]) -> Bool {
-  every a in weights {
-    covers(totals, slot_count, 1, a.units) and every b in weights {
-      (a == b or covers(totals, slot_count, 2, a.units + b.units)) and every c in weights {
-        a == b or b == c or a == c or covers_trio(totals, slot_count, a, b, c)
-      }
+  found = simplest_patterns(slot_count, supply)
+  totals = found.by_total.keys().sorted()
+  fills = totals.map(total => found.fill(total))
+  prove every total, kept in found.by_total {
+    any fill in fills {
+      weigh(fill.slots) == total and supply.bill(fill.slots, 1) == kept.0.0
     }
   }
-}
 
-// In thirds, and with each of the three in turn taking half of the slots.
-pub spec fn covers_trio(totals: [Int], slot_count: Int, a: Grams, b: Grams, c: Grams) -> Bool {
-  units = a.units + b.units + c.units
-  covers(totals, slot_count, 3, units)
-    and covers(totals, slot_count, 4, units + a.units)
-    and covers(totals, slot_count, 4, units + b.units)
-    and covers(totals, slot_count, 4, units + c.units)
+  prove every pattern: List<Grams> { is_matched(pattern, fills, slot_count, supply) } by {
+    unfold found.covers(pattern)
+  }
+
+  fills
 }
 
 // The simplest pattern that's been offered of each total weight.
@@ -208,15 +235,15 @@ type Simplest {
   by_total: Map<Int, (Effort, List<Grams>)> = Map(),
 }
   claim every total, kept in @by_total {
-    total == repeated(weigh(kept.1), kept.1.size, @slot_count)
+    kept.1.size > 0
+      and total == repeated(weigh(kept.1), kept.1.size, @slot_count)
+      and kept.0.0 == @supply.bill(kept.1, @slot_count / kept.1.size)
   }
 
 fn Simplest.offer(edit self, sets: Int, pattern: [Grams]) {
   require pattern.size > 0
 
-  claim @slot_count == old @slot_count
-  claim every total in (old @by_total).keys() { @by_total.keys().has(total) }
-  claim covers(@by_total.keys(), @slot_count, pattern.size, weigh(pattern))
+  claim @improves(old self) and @covers(pattern)
 
   repeats = @slot_count / pattern.size
   if repeats < 2 or @slot_count % pattern.size != 0 { return }
@@ -232,6 +259,21 @@ fn Simplest.offer(edit self, sets: Int, pattern: [Grams]) {
   @by_total[total] = (effort, copy pattern)
 }
 
+fn Simplest.fill(self, total: Int) -> Fill {
+  require @by_total.has(total)
+
+  claim is_at_hand(result.slots, @slot_count, @supply.stock, @supply.fitted)
+  claim weigh(result.slots) == total and @supply.bill(result.slots, 1) == @by_total[total].0.0
+
+  pattern = @by_total[total].1
+  fill = Fill.repeating(pattern, @slot_count, @supply.stock, @supply.fitted) catch _ {
+    panic("each pattern is even and at hand")
+  }
+
+  proof @supply.same_bill(pattern, @slot_count / pattern.size, fill.slots)
+  fill
+}
+
 // The price, the number of weights, and then the gap between the lightest roller and the heaviest.
 type Effort = (Int, Int, Int)
 
@@ -242,51 +284,125 @@ fn spread(pattern: [Grams]) -> Int {
 
 // Up to three weights can only be spaced evenly in these ways: one alone, halves, thirds, or a half
 // and two quarters.
-fn simplest_patterns(slot_count: SlotCount, supply: Supply) -> Map<Int, (Effort, List<Grams>)> {
-  claim every total, kept in result { total == repeated(weigh(kept.1), kept.1.size, slot_count) }
-  claim covers_mixes(result.keys(), slot_count, supply.weights())
+fn simplest_patterns(slot_count: SlotCount, supply: Supply) -> Simplest {
+  claim result.slot_count == slot_count and identical(result.supply, supply)
+  claim every pattern: List<Grams> {
+    if is_mix(pattern, slot_count) { result.covers(pattern) }
+  }
 
   weights = supply.weights()
   var found = Simplest { slot_count, supply }
   for i, a in weights {
-    invariant covers_mixes(found.by_total.keys(), slot_count, weights[..i])
+    invariant found.slot_count == slot_count and identical(found.supply, supply)
+    invariant every x in 0..i { found.covers_with(weights[x], weights[..x]) }
 
-    spec before = found.by_total.keys()
+    spec before = found
     found.offer(1, [a])
     for j, b in weights[..i] {
-      invariant every total in before { found.by_total.keys().has(total) }
-      invariant covers(found.by_total.keys(), slot_count, 1, a.units)
-      invariant every x in 0..j {
-        covers(found.by_total.keys(), slot_count, 2, a.units + weights[x].units)
-      }
-
-      invariant every x in 0..j {
-        every y in 0..x {
-          covers_trio(found.by_total.keys(), slot_count, a, weights[x], weights[y])
-        }
-      }
+      invariant found.improves(before)
+      invariant found.covers_with(a, weights[..j])
 
       found.offer(2, [b, a])
       found.offer_trios(a, b, weights[..j])
     }
   }
 
-  found.by_total
+  prove every pattern: List<Grams> {
+    if is_mix(pattern, slot_count) { found.covers(pattern) }
+  } by {
+    mix_is_covered(found, weights, pattern)
+  }
+
+  found
 }
 
 fn Simplest.offer_trios(edit self, a: Grams, b: Grams, thirds: [Grams]) {
-  claim @slot_count == old @slot_count
-  claim every total in (old @by_total).keys() { @by_total.keys().has(total) }
-  claim every c in thirds { covers_trio(@by_total.keys(), @slot_count, a, b, c) }
+  claim @improves(old self)
+  claim every c in thirds { @covers_trio(a, b, c) }
 
   for k, c in thirds {
-    invariant every done in thirds[..k] { covers_trio(@by_total.keys(), @slot_count, a, b, done) }
+    invariant @improves(old self)
+    invariant every done in thirds[..k] { @covers_trio(a, b, done) }
 
-    spec before = @by_total.keys()
     @offer(3, [c, b, a])
     @offer(3, [c, b, c, a])
     @offer(3, [b, c, b, a])
     @offer(3, [a, c, a, b])
-    prove every total in before { @by_total.keys().has(total) }
+  }
+}
+
+// It has a pattern of this one's total that costs no more, unless this one can't fill the slots.
+spec fn Simplest.covers(self, pattern: [Grams]) -> Bool {
+  opaque
+  not goes_around(pattern, @slot_count)
+    or not @supply.can_fill(pattern, @slot_count / pattern.size)
+    or (@by_total.get(repeated(weigh(pattern), pattern.size, @slot_count)) is some(kept)
+      and kept.0.0 <= @supply.bill(pattern, @slot_count / pattern.size))
+}
+
+// In thirds, and with each of the three in turn taking half of the slots.
+spec fn Simplest.covers_trio(self, a: Grams, b: Grams, c: Grams) -> Bool {
+  @covers([c, b, a]) and @covers([c, b, c, a]) and @covers([b, c, b, a]) and @covers([a, c, a, b])
+}
+
+// It covers this weight alone, and with each one or two of the lighter ones.
+spec fn Simplest.covers_with(self, a: Grams, lighter: [Grams]) -> Bool {
+  @covers([a]) and every j in 0..lighter.size {
+    @covers([lighter[j], a]) and every k in 0..j { @covers_trio(a, lighter[j], lighter[k]) }
+  }
+}
+
+spec fn Simplest.improves(self, before: Simplest) -> Bool {
+  @slot_count == before.slot_count
+    and identical(@supply, before.supply)
+    and every pattern: List<Grams> {
+      if before.covers(pattern) { @covers(pattern) }
+    }
+}
+
+proof fn mix_is_covered(found: Simplest, weights: [Grams], pattern: [Grams]) {
+  require every i in 0..weights.size {
+    every j in 0..i { weights[j] < weights[i] }
+  }
+
+  require every grams: Grams {
+    weights.has(grams) == (is_stocked(grams, found.supply.stock) or found.supply.fitted.has(grams))
+  }
+
+  require every x in 0..weights.size { found.covers_with(weights[x], weights[..x]) }
+
+  claim if is_mix(pattern, found.slot_count) { found.covers(pattern) }
+
+  if not is_mix(pattern, found.slot_count) { return }
+  repeats = found.slot_count / pattern.size
+  if not found.supply.can_fill(pattern, repeats) {
+    prove found.covers(pattern) by { unfold found.covers(pattern) }
+    return
+  }
+
+  prove repeats >= 1
+  prove every grams in pattern { pattern.count(each => each == grams) >= 1 }
+  prove every grams in pattern { weights.has(grams) }
+  prove every a in weights { found.covers([a]) }
+  prove every a in weights {
+    every b in weights {
+      if b < a { found.covers([b, a]) }
+    }
+  }
+
+  prove every a in weights {
+    every b in weights {
+      every c in weights {
+        if c < b < a { found.covers_trio(a, b, c) }
+      }
+    }
+  }
+
+  match pattern {
+    [a] => prove pattern == [a]
+    [a, b] => prove pattern == [a, b]
+    [a, b, c] => prove pattern == [a, b, c]
+    [a, b, c, d] => prove pattern == [a, b, c, d]
+    else => {}
   }
 }

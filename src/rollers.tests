@@ -181,7 +181,7 @@ test "each total gets the cheapest fill that any even arrangement has, and then 
     }
 
     least[fitted.total_grams().units] = (0, effort_of(fitted.slots))
-    found = cheapest_fills(slot_count, stock, fitted)
+    found = cheapest_fills(slot_count, Supply(stock, fitted.slots), fitted)
     expect found.has(fitted)
     expect found.map(fill => fill.total_grams().units) == least.keys().sorted()
     for fill in found {
@@ -192,19 +192,20 @@ test "each total gets the cheapest fill that any even arrangement has, and then 
   }
 }
 
-fn priced(weights: [(Grams, Money)]) -> List<Shelf> {
-  weights.map(((grams, price)) => Shelf { grams, sets: 1, price })
+fn fills_for(fitted: Fill, prices: [(Grams, Money)]) -> List<Fill> {
+  stock = prices.map(((grams, price)) => Shelf { grams, sets: 1, price })
+  cheapest_fills(fitted.slots.size, Supply(stock, fitted.slots), fitted)
 }
 
 test "a mix is chosen over a plain set of the same weight only if it's cheaper" {
   price = each(20, 21)
-  fills = cheapest_fills(4, priced([(10, 10), (11, price), (12, 10)]), Fill.fitted([50], 4))
+  fills = fills_for(Fill.fitted([50], 4), [(10, 10), (11, price), (12, 10)])
   expect fills[2].weights() == if price == 20 { [11] } else { [10, 12] }
 }
 
 test "four fitted weights are kept as they are, though a free set has the same total" {
   fitted = Fill.fitted([10, 11, 13, 14], 8)
-  fills = cheapest_fills(8, priced([(12, 0)]), fitted)
+  fills = fills_for(fitted, [(12, 0)])
   expect fills.filter(fill => fill.total_grams() == 96) == [fitted]
 
   // Two of a weight are a quarter of these slots.
@@ -212,7 +213,6 @@ test "four fitted weights are kept as they are, though a free set has the same t
 }
 
 test "of two mixes that tie in every other way, the one with the lighter heaviest roller counts" {
-  stock = priced([(8, 5), (9, 5), (10, 5), (12, 5), (13, 5), (14, 5)])
-  fills = cheapest_fills(9, stock, Fill.fitted([50], 9))
+  fills = fills_for(Fill.fitted([50], 9), [(8, 5), (9, 5), (10, 5), (12, 5), (13, 5), (14, 5)])
   expect fills.filter(fill => fill.total_grams() == 99).map(fill => fill.weights()) == [[8, 12, 13]]
 }

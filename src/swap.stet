@@ -51,10 +51,10 @@ pub data Advice {
 
 // Everything that's in stock has to have a price.
 pub fn Advice.new(drive: Drive, duty: Duty, stock: Stock, fitted: Fitted, costs: Costs) -> Advice {
-  fills = rollers.cheapest_fills(drive.scooter.variator.slots, stock.rollers, fitted.fill)
+  supply = Supply(stock.rollers, fitted.fill.slots)
+  fills = rollers.cheapest_fills(drive.scooter.variator.slots, supply, fitted.fill)
   springs = [fitted.spring] + stock.springs.filter(spring => differs(spring, fitted.spring))
   passed = ranking.rank(ranking.try_each(drive, duty, fills, springs))
-  supply = Supply(stock.rollers, fitted.fill.slots)
   Advice {
     fitted: Trial(drive, duty, fitted.fill, fitted.spring),
     ranked: by_total(passed.map(trial => Choice(trial, fitted, supply, costs))),
