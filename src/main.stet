@@ -163,6 +163,13 @@ fn show(loaded: Sheet, options: Show) -> Answer {
 }
 
 fn advise(loaded: Sheet, options: Swap) -> Answer {
+  claim if loaded.for_swap() returns (fitted, costs) {
+    advice = Advice(loaded.drive, loaded.duty, loaded.stock, fitted, costs)
+    succeeds
+      and result.is_rejected == advice.ranked.is_empty()
+      and warns_as_needed(result.text, loaded, advice.trials())
+  }
+
   (fitted, costs) = loaded.for_swap()
   advice = Advice(loaded.drive, loaded.duty, loaded.stock, fitted, costs)
   Answer {

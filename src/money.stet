@@ -14,9 +14,13 @@ pub data Costs {
 // A Fuel's unit is a thousandth of a liter in 100 km, so it comes to a liter in this many km.
 const km_per_unit_liter = 100_000
 
-// The price of the fuel for `km`, rounded up to whole money.
+// It's the price of the fuel for `km`, rounded up to whole money.
+pub spec fn Costs.is_fuel_bill(self, bill: Int, used: Fuel) -> Bool {
+  (bill - 1) * 100_000 < used.units * @km * @fuel_per_l <= bill * 100_000
+}
+
 pub fn Costs.fuel_bill(self, used: Fuel) -> Int {
-  claim (result - 1) * 100_000 < used.units * @km * @fuel_per_l <= result * 100_000
+  claim @is_fuel_bill(result, used)
 
   used.units.mul_div(@km * @fuel_per_l, km_per_unit_liter, :ceiling)
     else panic("an engine within its limit burns at most 1,000 L/h")

@@ -65,7 +65,7 @@ pub spec fn needs_warning(trial: Trial, drive: Drive, duty: Duty) -> Bool {
     and reach.gains(drive, duty, tune(trial.fill, trial.spring), duty.top_speed_kmh)
 }
 
-spec fn knows_its_reach(trial: Trial, drive: Drive, duty: Duty) -> Bool {
+pub spec fn knows_its_reach(trial: Trial, drive: Drive, duty: Duty) -> Bool {
   (trial.needed_top_speed_kmh > duty.top_speed_kmh) == needs_warning(trial, drive, duty)
 }
 

@@ -88,6 +88,8 @@ fn rejected_table(rejected: [Trial]) -> Text {
 
 // Describes what's fitted, says whether to swap it, and lists the best `top` choices.
 pub fn choices(sheet: Sheet, advice: Advice, costs: Costs, top: Size) -> Text {
+  claim result.ends_with(warning(sheet, advice.trials()))
+
   fitted = advice.fitted
   used = if fitted.verdict.fuel is some(figure) { "{figure} L/100 km" } else { "no fuel figure" }
   opening = "Fitted: {fill_name(fitted.fill)}, {used}, {verdict_words(fitted)}\n"
@@ -95,7 +97,7 @@ pub fn choices(sheet: Sheet, advice: Advice, costs: Costs, top: Size) -> Text {
 
   if advice.ranked.is_empty() { return opening }
   "{opening}\n{choice_table(advice.ranked.first_items(top), fitted, costs)}"
-    + warning(sheet, advice.ranked.map(choice => choice.trial))
+    + warning(sheet, advice.trials())
 }
 
 fn advice_words(advice: Advice, costs: Costs) -> Text {

@@ -1,10 +1,12 @@
 // Prices each choice that a rider has, and ranks those that pass by what they cost in all.
 import ./drive { Drive }
 import ./duty { Duty }
+import ./fuel
 import ./money { Costs }
 import ./ranking { Fitted, Spring, Stock, Trial }
 import ./rollers { Grams }
 import ./supply { Supply }
+import ./verdict { Fault }
 
 pub data Choice {
   trial: Trial,
@@ -18,7 +20,30 @@ fn differs(spring: Spring, other: Spring) -> Bool {
   spring.preload_n != other.preload_n or spring.rate_n_per_mm != other.rate_n_per_mm
 }
 
+spec fn has_same_figures(spring: Spring, other: Spring) -> Bool {
+  spring.preload_n == other.preload_n and spring.rate_n_per_mm == other.rate_n_per_mm
+}
+
+// It pays for a set of each weight that runs out, a spring that's new, the labor and its own fuel.
+spec fn is_priced(choice: Choice, fitted: Fitted, supply: Supply, costs: Costs) -> Bool {
+  (slots, spring) = (choice.trial.fill.slots, choice.trial.spring)
+  has_same_spring = has_same_figures(spring, fitted.spring)
+  spring_price = if has_same_spring { 0 } else { spring.price else 0 }
+  choice.is_kept == (has_same_spring and slots == fitted.fill.slots)
+    and (has_same_spring or spring.price is not none)
+    and supply.can_fill(slots, 1)
+    and (every grams: Grams {
+      choice.sets_to_buy.has(grams) == supply.runs_out(grams, slots, 1)
+    })
+    and choice.cost
+      == (if choice.is_kept { 0 } else { supply.bill(slots, 1) + spring_price + costs.labor })
+    and choice.trial.verdict.fuel is some(used)
+    and costs.is_fuel_bill(choice.total - choice.cost, used)
+}
+
 fn Choice.new(trial: Trial, fitted: Fitted, supply: Supply, costs: Costs) -> Choice {
+  claim identical(result.trial, trial) and is_priced(result, fitted, supply, costs)
+
   is_new_spring = differs(trial.spring, fitted.spring)
   is_kept = trial.fill == fitted.fill and not is_new_spring
   spring_price = if is_new_spring {
@@ -38,9 +63,27 @@ fn Choice.new(trial: Trial, fitted: Fitted, supply: Supply, costs: Costs) -> Cho
   }
 }
 
-// Puts the lowest total first. On a tie, keeping everything wins, then the lower cost, and after
-// that the order is kept.
-fn by_total(choices: [Choice]) -> List<Choice> {
+// Prices the trials that pass, and puts the lowest total first. On a tie, keeping everything wins,
+// then the lower cost, and then `rank`'s order.
+fn rank(trials: [Trial], fitted: Fitted, supply: Supply, costs: Costs) -> List<Choice> {
+  claim every choice in result {
+    is_priced(choice, fitted, supply, costs)
+      and choice.trial.passes()
+      and any trial in trials { identical(choice.trial, trial) }
+  }
+
+  claim every trial in trials {
+    not trial.passes() or any choice in result { identical(choice.trial, trial) }
+  }
+
+  claim every i in 0..result.size {
+    every j in i..result.size {
+      result[i].total < result[j].total
+        or (result[i].total == result[j].total and (result[i].is_kept or not result[j].is_kept))
+    }
+  }
+
+  choices = ranking.rank(trials).map(trial => Choice(trial, fitted, supply, costs))
   choices.sorted_by(choice => (choice.total, not choice.is_kept, choice.cost))
 }
 
@@ -51,15 +94,110 @@ pub data Advice {
 
 // Everything that's in stock has to have a price.
 pub fn Advice.new(drive: Drive, duty: Duty, stock: Stock, fitted: Fitted, costs: Costs) -> Advice {
+  spec slot_count = drive.scooter.variator.slots
+
+  // What's listed wouldn't harm the rider, and its parts are either fitted or in stock.
+  claim every choice in result.ranked {
+    verdict.is_harmless(drive, duty, ranking.tune(choice.trial.fill, choice.trial.spring))
+  }
+
+  claim every choice in result.ranked {
+    rollers.is_at_hand(choice.trial.fill.slots, slot_count, stock.rollers, fitted.fill.slots)
+      and (identical(choice.trial.spring, fitted.spring)
+        or any spring in stock.springs { identical(choice.trial.spring, spring) })
+  }
+
+  claim every choice in result.ranked {
+    is_priced(choice, fitted, Supply(stock.rollers, fitted.fill.slots), costs)
+  }
+
+  claim every choice in result.ranked {
+    tune = ranking.tune(choice.trial.fill, choice.trial.spring)
+    choice.trial.verdict.fuel == fuel.average(fuel.legs(drive, duty, tune))
+  }
+
+  claim every choice in result.ranked {
+    choice.trial.passes() and ranking.knows_its_reach(choice.trial, drive, duty)
+  }
+
+  // Every choice that has no fault is listed, and none has a lower total than the first.
+  spec others = stock.springs.filter(spring => not has_same_figures(spring, fitted.spring))
+  claim every spring in [fitted.spring] + others {
+    every fill in rollers.cheapest_fills(
+      slot_count,
+      Supply(stock.rollers, fitted.fill.slots),
+      fitted.fill,
+    ) {
+      (any fault: Fault {
+        verdict.is_true_of(fault, drive, duty, ranking.tune(fill, spring))
+      })
+        or any choice in result.ranked {
+          identical(choice.trial.fill, fill) and identical(choice.trial.spring, spring)
+        }
+    }
+  }
+
+  claim every i in 0..result.ranked.size {
+    every j in i..result.ranked.size { result.ranked[i].total <= result.ranked[j].total }
+  }
+
+  // A rider whose parts pass is told either to keep them, or to swap for less than they'd burn.
+  claim identical(result.fitted, Trial(drive, duty, fitted.fill, fitted.spring))
+  claim if result.fitted.passes() {
+    result.ranked.size > 0
+      and (result.ranked[0].is_kept
+        or result.ranked[0].total < costs.fuel_bill(result.fitted.fuel()))
+  }
+
   supply = Supply(stock.rollers, fitted.fill.slots)
   fills = rollers.cheapest_fills(drive.scooter.variator.slots, supply, fitted.fill)
   springs = [fitted.spring] + stock.springs.filter(spring => differs(spring, fitted.spring))
-  passed = ranking.rank(ranking.try_each(drive, duty, fills, springs))
-  Advice {
-    fitted: Trial(drive, duty, fitted.fill, fitted.spring),
-    ranked: by_total(passed.map(trial => Choice(trial, fitted, supply, costs))),
+  trials = ranking.try_each(drive, duty, fills, springs)
+  as_fitted = Trial(drive, duty, fitted.fill, fitted.spring)
+  ranked = rank(trials, fitted, supply, costs)
+
+  prove every spring in others {
+    any tried in springs { identical(tried, spring) }
   }
+
+  prove identical(springs[0], fitted.spring)
+  prove every trial in trials {
+    trial.passes()
+      or verdict.is_true_of(
+        trial.verdict.faults[0],
+        drive,
+        duty,
+        ranking.tune(trial.fill, trial.spring),
+      )
+  }
+
+  prove every spring in springs {
+    every fill in fills {
+      (any fault: Fault {
+        verdict.is_true_of(fault, drive, duty, ranking.tune(fill, spring))
+      })
+        or any choice in ranked {
+          identical(choice.trial.fill, fill) and identical(choice.trial.spring, spring)
+        }
+    }
+  }
+
+  prove any trial in trials {
+    identical(trial.fill, fitted.fill)
+      and identical(trial.spring, fitted.spring)
+      and identical(trial.verdict, as_fitted.verdict)
+  }
+
+  prove if as_fitted.passes() {
+    any choice in ranked {
+      choice.is_kept and costs.is_fuel_bill(choice.total, as_fitted.fuel())
+    }
+  }
+
+  Advice { fitted: as_fitted, ranked }
 }
+
+pub fn Advice.trials(self) -> List<Trial> { @ranked.map(choice => choice.trial) }
 
 // How much lower the first total is than that of keeping everything. It's none if what's fitted
 // is rejected.
