@@ -170,5 +170,12 @@ pub fn Ranking.new(drive: Drive, duty: Duty, stock: Stock) -> Ranking {
 
   fills = rollers.stocked_fills(drive.scooter.variator.slots, stock.rollers)
   trials = try_each(drive, duty, fills, stock.springs)
+
+  // A trial's first fault is the one that's true of it. Naming it keeps the proof quick.
+  prove every trial in trials {
+    trial.passes()
+      or verdict.is_true_of(trial.verdict.faults[0], drive, duty, tune(trial.fill, trial.spring))
+  }
+
   Ranking { trials, ranked: rank(trials) }
 }

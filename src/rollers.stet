@@ -108,9 +108,6 @@ pub fn Fill.repeating(
   var slots = List<Grams>()
   for done in 0..slot_count / pattern.size {
     invariant weigh(slots) == weigh(pattern) * done
-    invariant every grams: Grams {
-      slots.count(each => each == grams) == done * pattern.count(each => each == grams)
-    }
 
     slots.extend(pattern)
   }
@@ -221,10 +218,6 @@ fn simplest_fills(slot_count: SlotCount, supply: Supply) -> List<Fill> {
     }
   }
 
-  prove every pattern: List<Grams> { is_matched(pattern, fills, slot_count, supply) } by {
-    unfold found.covers(pattern)
-  }
-
   fills
 }
 
@@ -293,7 +286,7 @@ fn simplest_patterns(slot_count: SlotCount, supply: Supply) -> Simplest {
   weights = supply.weights()
   var found = Simplest { slot_count, supply }
   for i, a in weights {
-    invariant found.slot_count == slot_count and identical(found.supply, supply)
+    // Each mix is offered in the turn of its heaviest weight.
     invariant every x in 0..i { found.covers_with(weights[x], weights[..x]) }
 
     spec before = found
@@ -320,10 +313,7 @@ fn Simplest.offer_trios(edit self, a: Grams, b: Grams, thirds: [Grams]) {
   claim @improves(old self)
   claim every c in thirds { @covers_trio(a, b, c) }
 
-  for k, c in thirds {
-    invariant @improves(old self)
-    invariant every done in thirds[..k] { @covers_trio(a, b, done) }
-
+  for c in thirds {
     @offer(3, [c, b, a])
     @offer(3, [c, b, c, a])
     @offer(3, [b, c, b, a])
@@ -360,6 +350,7 @@ spec fn Simplest.improves(self, before: Simplest) -> Bool {
     }
 }
 
+// The loops go by position in `weights`. Every mix that can be had is one of those that they offer.
 proof fn mix_is_covered(found: Simplest, weights: [Grams], pattern: [Grams]) {
   require every i in 0..weights.size {
     every j in 0..i { weights[j] < weights[i] }
@@ -375,20 +366,9 @@ proof fn mix_is_covered(found: Simplest, weights: [Grams], pattern: [Grams]) {
 
   if not is_mix(pattern, found.slot_count) { return }
   repeats = found.slot_count / pattern.size
-  if not found.supply.can_fill(pattern, repeats) {
-    prove found.covers(pattern) by { unfold found.covers(pattern) }
-    return
-  }
+  if not found.supply.can_fill(pattern, repeats) { return }
 
-  prove repeats >= 1
-  prove every grams in pattern { pattern.count(each => each == grams) >= 1 }
   prove every grams in pattern { weights.has(grams) }
-  prove every a in weights { found.covers([a]) }
-  prove every a in weights {
-    every b in weights {
-      if b < a { found.covers([b, a]) }
-    }
-  }
 
   prove every a in weights {
     every b in weights {

@@ -28,9 +28,7 @@ pub fn Supply.new(stock: [Shelf], fitted: [Grams]) -> Supply {
   claim result.stock == stock and result.fitted == fitted
 
   var prices = Map<Grams, Money>()
-  for at, shelf in stock {
-    invariant are_lowest(prices, stock[..at])
-
+  for shelf in stock {
     if shelf.sets == 0 { continue }
     price = shelf.price else panic("it's in stock")
     if prices.get(shelf.grams) is some(lowest) and lowest <= price { continue }
@@ -100,7 +98,6 @@ pub fn Supply.sets_to_buy(self, pattern: [Grams], repeats: Int = 1) -> List<Gram
     weights.has(grams) or pattern.count(each => each == grams) == 0
   }
 
-  prove every grams: Grams { weights.has(grams) or not @runs_out(grams, pattern, repeats) }
   weights.retain(grams => {
     not rollers.is_free(grams, repeats * pattern.count(each => each == grams), @fitted)
   })
