@@ -233,7 +233,8 @@ type Simplest {
       and kept.0.0 == @supply.bill(kept.1, @slot_count / kept.1.size)
   }
 
-fn Simplest.offer(edit self, sets: Int, pattern: [Grams]) {
+// It's inlined so that each call knows its pattern's size, which matters with hundreds of weights.
+inline fn Simplest.offer(edit self, sets: Int, pattern: [Grams]) {
   require pattern.size > 0
 
   claim @improves(old self) and @covers(pattern)
@@ -243,12 +244,11 @@ fn Simplest.offer(edit self, sets: Int, pattern: [Grams]) {
 
   total = pattern.sum(grams => grams.units) * repeats
   gap = spread(pattern)
-  least = @by_total.get(total).map(kept => kept.0)
 
   // Pricing is the slow part, so it's skipped for a pattern that would lose even if it were free.
-  if least is some(best) and best <= (0, sets, gap) { return }
+  if @by_total.get(total) is some((least, _)) and least <= (0, sets, gap) { return }
   effort = (@supply.price(pattern, repeats) else return, sets, gap)
-  if least is some(best) and best <= effort { return }
+  if @by_total.get(total) is some((least, _)) and least <= effort { return }
   @by_total[total] = (effort, copy pattern)
 }
 
