@@ -24,6 +24,18 @@ expect_line out '^ 1 +2\.049 .* 6 x 18 g +108 +1500rpm '
 expect_exit 0 show ojek.json --rollers 18 --spring 1500rpm
 expect_line out '^Fuel +2\.049 '
 
+# So has the advised swap, which keeps the fitted spring and half of the fitted rollers.
+expect_exit 0 swap ojek.json
+expect_line out '^ 1 +4,217,000 .* 2\.051 +3 x 13 g \+ 3 x 18 g +18 g +fitted '
+expect_exit 0 show ojek.json --rollers 13,18
+expect_line out '^Fuel +2\.051 '
+
+# The largest money and distance don't overflow.
+sed -E 's/"(price|fuel_per_l|labor)": [0-9]+/"\1": 100000000/g; s/"km": 20000/"km": 1000000/' \
+  ojek.json > dear.json
+expect_exit 0 swap dear.json
+expect_line out '^Advice: swap to #1, which saves 74,700,000,000 over 1,000,000 km\.$'
+
 expect_exit 1 show ojek.json --rollers 8 --spring 2000rpm
 expect_line out 'REJECTED: overspeeds the engine$'
 expect_exit 2 rank missing.json
@@ -34,7 +46,7 @@ expect_line err 'no such file'
 expect_exit 0 rank padded.json
 cat padded.json | expect_exit 0 rank /dev/stdin
 echo >> padded.json
-for command in rank "show --rollers 18 --spring 1500rpm"; do
+for command in rank swap "show --rollers 18 --spring 1500rpm"; do
   expect_exit 2 $command padded.json
   expect_line err '^rollers: padded.json: is over the limit of 10,000,000 bytes$'
 
@@ -46,8 +58,8 @@ for command in rank "show --rollers 18 --spring 1500rpm"; do
 done
 
 if [ -w /dev/full ]; then
-  for command in "rank ojek.json" "show ojek.json --rollers 18 --spring soft" example \
-      --help help "rank --help" "show -h"; do
+  for command in "rank ojek.json" "show ojek.json --rollers 18 --spring soft" "swap ojek.json" \
+      example --help help "rank --help" "show -h"; do
     code=0
     "$PROGRAM" $command > /dev/full 2> err || code=$?
     [ "$code" = 3 ] || { echo "$command: a full disk gave exit code $code, not 3"; exit 1; }
@@ -57,15 +69,22 @@ fi
 # A wholesaler's stock: every quarter gram from 5 to 30, and 24 springs, in a 12-slot variator.
 awk '
   /"slots"/ { sub(/6/, "12") }
+  /"fitted":/ { sub(/13/, "6.5") }
   { print }
   /"rollers": \[$/ {
     for (quarters = 20; quarters <= 120; quarters++)
-      printf "{\"grams\": %d.%02d, \"sets\": 1},\n", quarters / 4, quarters % 4 * 25
+      printf "{\"grams\": %d.%02d, \"sets\": 1, \"price\": %d},\n",
+        quarters / 4, quarters % 4 * 25, 50000 + 200 * quarters
   }
   /"springs": \[/ {
     for (n = 1; n <= 20; n++)
-      printf "{\"name\": \"s%d\", \"preload_n\": %d, \"rate_n_per_mm\": 8},\n", n, 200 + 20 * n
+      printf "{\"name\": \"s%d\", \"preload_n\": %d, \"rate_n_per_mm\": 8, \"price\": 70000},\n",
+        n, 200 + 20 * n
   }
 ' ojek.json > large.json
 expect_exit 0 rank large.json
 expect_line out '^2,688 of 14,280 combinations passed'
+
+# As in the example, the best swap reaches 93 g in all, and it buys the cheapest set that can.
+expect_exit 0 swap large.json --top 1000000
+expect_line out '^ +1 +4,193,200 +91,200 .* 12 x 7\.75 g +7\.75 g +fitted '
