@@ -197,7 +197,13 @@ pub fn Advice.new(drive: Drive, duty: Duty, stock: Stock, fitted: Fitted, costs:
   Advice { fitted: as_fitted, ranked }
 }
 
-pub fn Advice.trials(self) -> List<Trial> { @ranked.map(choice => choice.trial) }
+// The trial of every choice that passed.
+pub fn Advice.trials(self) -> List<Trial> {
+  claim result.size == @ranked.size
+  claim every at, choice in @ranked { identical(result[at], choice.trial) }
+
+  @ranked.map(choice => choice.trial)
+}
 
 // How much lower the first total is than that of keeping everything. It's none if what's fitted
 // is rejected.
