@@ -1,7 +1,7 @@
 # Notes
 
 ## Open questions
-None.
+- What should `swap` say if what's fitted is rejected, and the budget covers no swap that passes? The budget's ticket says `keep what's fitted.` whenever the budget covers no swap, but that would recommend a rejected combination, against rules 1, 7 and 10. So the rules are kept: it says `nothing passes.`, lists nothing and exits with 1, as it does whenever no choice is left. Should it also say that a dearer swap would pass, and what that costs?
 
 ## Rules that must always hold
 1. A combination that slips the belt, overspeeds the engine or can't climb the ramp with a passenger is never recommended.
@@ -12,15 +12,16 @@ None.
 6. Rounding never makes a combination look safer than it is.
 7. A combination that overspeeds the engine or slips the belt while cruising on the level, at a whole km/h up to the top speed, is never recommended.
 8. A combination that still gains at a top speed under 500 never passes without the warning.
-9. No choice that passes has a lower Total than the one that `swap` advises, so a rider whose parts pass is never advised to lose money.
+9. No choice that passes, and is within any budget, has a lower Total than the one that `swap` advises, so a rider whose parts pass is never advised to lose money.
 10. Whatever `swap` advises or lists passes every check that a ranked combination does.
 11. Every roller in a choice is either already fitted, and used once, or comes from a stocked set that's charged for.
+12. Nothing that `swap` advises or lists costs more than the budget, and the budget takes away only what's too dear.
 
 ## Other rules
 - The engine and the belt must be safe at full throttle, on each typical ride and on each cruise, up to the top speed that the mechanic states, even if it takes a downhill to get there.
 - A cruise is a steady speed on a level road, at a whole km/h from 1 to the top speed, alone or with the passenger. One that the scooter can't hold in the gear where it settles is skipped. Cruises don't count toward climb or fuel.
 - `show` names a cruise only if its rounded figure is worse than all those at full throttle and on the rides. Among equal cruises, it names the slowest.
-- A combination gains at a speed if full throttle there gives more thrust than a level road takes with the rider alone. The warning gives the first whole km/h above the top speed at which it no longer gains, and 500 at most. In `rank` and `swap` that's the highest among all that passed, listed or not.
+- A combination gains at a speed if full throttle there gives more thrust than a level road takes with the rider alone. The warning gives the first whole km/h above the top speed at which it no longer gains, and 500 at most. In `rank` and `swap` that's the highest among all that passed, listed or not, leaving out any choice that's over the budget.
 - A full set is one roller for every slot of the variator, all of one weight. The stock counts sets, no slot is ever left empty, and a mix opens one set of each of its weights.
 - Spaced evenly means that the rollers of each weight are equally far apart. So six slots hold 6, 3 + 3 or 2 + 2 + 2, and not 4 + 2.
 - `rank` mixes up to three weights. So does `swap`. A variator with eight slots or more could take four, which only `show` and `fitted` accept.
@@ -44,6 +45,7 @@ None.
 - A weight is free if a fill takes no more of it than are fitted. Otherwise one set is bought, at the lowest price at which it's in stock.
 - Of fills with the same total weight, `swap` counts one: the fitted one, else the cheapest, then the one with the fewest weights, then the closest, and then the one whose heaviest roller is lightest.
 - Cost is the parts bought, plus labor once, or 0 for keeping everything. Total adds the fuel for `km` at the printed L/100 km, rounded up to whole money.
+- A budget limits Cost, and not Total. A Cost that equals it is within it. Without `--budget` there's no limit, even on a Cost above 100,000,000.
 - Pays back is the first whole km at which the fuel saved, by the printed figures and before any rounding of money, covers Cost. So a swap that costs nothing and saves fuel pays back at 0 km. It's `never` if no fuel is saved, and `-` for keeping everything, or if what's fitted has no fuel figure.
 - On equal Total, keeping everything comes first, then the lower Cost, and then `rank`'s order, with the fitted spring before the stocked ones.
 - Without `fitted` in the file, `show` needs both `--rollers` and `--spring`.
