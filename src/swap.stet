@@ -2,7 +2,7 @@
 import ./drive { Drive }
 import ./duty { Duty }
 import ./fuel
-import ./money { Costs }
+import ./money { Costs, Money }
 import ./ranking { Fitted, Spring, Stock, Trial }
 import ./rollers { Grams }
 import ./supply { Supply }
@@ -63,9 +63,15 @@ fn Choice.new(trial: Trial, fitted: Fitted, supply: Supply, costs: Costs) -> Cho
   }
 }
 
-// Prices the trials that pass, and puts the lowest total first. On a tie, keeping everything wins,
-// then the lower cost, and then `rank`'s order.
-fn rank(trials: [Trial], fitted: Fitted, supply: Supply, costs: Costs) -> List<Choice> {
+// Prices the trials that pass, drops those over the budget, and puts the lowest total first. On a
+// tie, keeping everything wins, then the lower cost, and then `rank`'s order.
+fn rank(
+  trials: [Trial],
+  fitted: Fitted,
+  supply: Supply,
+  costs: Costs,
+  budget: Money?,
+) -> List<Choice> {
   claim every choice in result {
     is_priced(choice, fitted, supply, costs)
       and choice.trial.passes()
@@ -84,7 +90,8 @@ fn rank(trials: [Trial], fitted: Fitted, supply: Supply, costs: Costs) -> List<C
   }
 
   choices = ranking.rank(trials).map(trial => Choice(trial, fitted, supply, costs))
-  choices.sorted_by(choice => (choice.total, not choice.is_kept, choice.cost))
+  affordable = choices.filter(choice => budget is not some(limit) or choice.cost <= limit)
+  affordable.sorted_by(choice => (choice.total, not choice.is_kept, choice.cost))
 }
 
 pub data Advice {
@@ -92,8 +99,15 @@ pub data Advice {
   ranked: List<Choice>,  // The first is the one that's advised.
 }
 
-// Everything that's in stock has to have a price.
-pub fn Advice.new(drive: Drive, duty: Duty, stock: Stock, fitted: Fitted, costs: Costs) -> Advice {
+// Everything that's in stock has to have a price. With no budget, no choice is too dear.
+pub fn Advice.new(
+  drive: Drive,
+  duty: Duty,
+  stock: Stock,
+  fitted: Fitted,
+  costs: Costs,
+  budget: Money? = none,
+) -> Advice {
   spec slot_count = drive.scooter.variator.slots
 
   // What's listed wouldn't harm the rider, and its parts are either fitted or in stock.
@@ -154,7 +168,7 @@ pub fn Advice.new(drive: Drive, duty: Duty, stock: Stock, fitted: Fitted, costs:
   springs = [fitted.spring] + stock.springs.filter(spring => differs(spring, fitted.spring))
   trials = ranking.try_each(drive, duty, fills, springs)
   as_fitted = Trial(drive, duty, fitted.fill, fitted.spring)
-  ranked = rank(trials, fitted, supply, costs)
+  ranked = rank(trials, fitted, supply, costs, budget)
 
   prove every spring in others {
     any tried in springs { identical(tried, spring) }
@@ -197,7 +211,7 @@ pub fn Advice.new(drive: Drive, duty: Duty, stock: Stock, fitted: Fitted, costs:
   Advice { fitted: as_fitted, ranked }
 }
 
-// The trial of every choice that passed.
+// The trial of every choice that passed, within the budget.
 pub fn Advice.trials(self) -> List<Trial> {
   claim result.size == @ranked.size
   claim every at, choice in @ranked { identical(result[at], choice.trial) }

@@ -11,8 +11,8 @@ fn fitted_with(pattern: [Grams], preload_n: Int) -> Fitted {
   Fitted { fill: Fill.fitted(pattern, 6), spring: spring("fitted", preload_n, none) }
 }
 
-fn advise(stock: Stock, fitted: Fitted, costs: Costs) -> Advice {
-  Advice(Drive(samples.scooter()), samples.duty(), stock, fitted, costs)
+fn advise(stock: Stock, fitted: Fitted, costs: Costs, budget: Money? = none) -> Advice {
+  Advice(Drive(samples.scooter()), samples.duty(), stock, fitted, costs, budget)
 }
 
 fn describe(choice: Choice) -> Text {
@@ -43,9 +43,34 @@ test "on equal totals, keeping everything is first, and then the order is rank's
   ]
 }
 
+test "a budget takes in a cost that equals it, with the labor and the spring but not the fuel" {
+  stock = Stock {
+    rollers: [Shelf { grams: 16, sets: 1, price: 200 }],
+    springs: [spring("stiff", 450, 30)],
+  }
+
+  costs = Costs { fuel_per_l: 10_000, labor: 4, km: 20_000 }
+  (budget, count) = each((0, 1), (33, 1), (34, 2), (203, 2), (204, 4), (233, 4), (234, 6))
+  ranked = advise(stock, fitted_with([12], 330), costs, budget).ranked
+  expect ranked.map(choice => choice.cost).sorted() == [0, 34, 204, 204, 234, 234][..count]
+}
+
+test "with no budget, a choice may cost more than the largest budget" {
+  stock = Stock {
+    rollers: [Shelf { grams: 16, sets: 1, price: 100_000_000 }],
+    springs: [spring("same", 330, 0)],
+  }
+
+  costs = Costs { ..next_to_nothing, labor: 1 }
+  expect advise(stock, fitted_with([12], 330), costs).ranked.map(choice => choice.cost)
+    == [0, 100_000_001, 100_000_001]
+  expect advise(stock, fitted_with([12], 330), costs, 100_000_000).ranked.size == 1
+}
+
 type Weight = Int where 9 <= it <= 18
 type FewSets = Int where 0 <= it <= 2
-type Price = Int where 0 <= it <= 3  // In thousands, so that totals often tie.
+type Price = Int where 0 <= it <= 3   // In thousands, so that totals often tie.
+type Budget = Int where 0 <= it <= 8  // In thousands too, so that a cost often equals it.
 type Stiffness = Int where 0 <= it <= 3
 type FewWeights = Int where 1 <= it <= 3
 type Distance = Int where 1 <= it <= 50
@@ -116,13 +141,25 @@ fn plain_advice(springs: [Spring], shelves: [Shelf], fitted: [Grams], costs: Cos
   lines.sorted()
 }
 
-test "the choices, their money and their order are those of a plain model" (
+fn expect_lines(advice: Advice, lines: [Line], springs: [Spring]) {
+  expect advice.ranked.map(choice => (describe(choice), choice.total, choice.is_kept))
+    == lines.map(line => {
+      ("{line.grams} {springs[line.spring_at].name} {line.cost}", line.total, not line.is_swap)
+    })
+
+  kept = lines.first_where(line => not line.is_swap)
+  expect advice.fitted.passes() == (kept is not none)
+  expect advice.saving() == kept.map(line => line.total - lines[0].total)
+}
+
+test "the choices, their money and their order are those of a plain model, with a budget and without" (
   drawn: [(Weight, Price); 2],
   spare: (Weight, FewSets, Price),
   stocked: [(Stiffness, Price); 2],
   had: ([Weight; 3], FewWeights, Stiffness),
   labor: Price,
   distance: Distance,
+  budget: Budget,
 ) {
   set_time_limit(120s)
   shelves = drawn.map(((grams, price)) => Shelf {
@@ -136,15 +173,11 @@ test "the choices, their money and their order are those of a plain model" (
   fitted = fitted_with(weights, preload_n(had.2))
   costs = Costs { fuel_per_l: 10_000, labor: 1000 * labor, km: 200 * distance }
 
-  advice = advise(Stock { rollers: shelves, springs }, fitted, costs)
+  stock = Stock { rollers: shelves, springs }
   all_springs = [fitted.spring] + springs
   lines = plain_advice(all_springs, shelves, fitted.fill.slots, costs)
-  expect advice.ranked.map(choice => (describe(choice), choice.total, choice.is_kept))
-    == lines.map(line => {
-      ("{line.grams} {all_springs[line.spring_at].name} {line.cost}", line.total, not line.is_swap)
-    })
+  expect_lines(advise(stock, fitted, costs), lines, all_springs)
 
-  kept = lines.first_where(line => not line.is_swap)
-  expect advice.fitted.passes() == (kept is not none)
-  expect advice.saving() == kept.map(line => line.total - lines[0].total)
+  within = lines.filter(line => line.cost <= 1000 * budget)
+  expect_lines(advise(stock, fitted, costs, 1000 * budget), within, all_springs)
 }
