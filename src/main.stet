@@ -2,6 +2,7 @@
 import cli
 import io
 import system
+import ./money { Money }
 import ./ranking { Ranking, Spring, Trial }
 import ./report
 import ./rollers { Fill, Grams }
@@ -34,13 +35,14 @@ data Show {
 
 data Swap {
   top: Positive = 10,  // how many to list
+  budget: Money?,      // the most to spend on parts and labor, in whole money without commas
 }
 
 type Positive = Int where 1 <= it <= 1_000_000
 
 Command is cli.Cli
 Rank is cli.Cli { top as "--top N" }
-Swap is cli.Cli { top as "--top N" }
+Swap is cli.Cli { top as "--top N", budget as "--budget N" }
 
 Show is cli.Cli {
   rollers as "--rollers GRAMS", spring as "--spring NAME", step as "--step KMH"
@@ -164,16 +166,16 @@ fn show(loaded: Sheet, options: Show) -> Answer {
 
 fn advise(loaded: Sheet, options: Swap) -> Answer {
   claim if loaded.for_swap() returns (fitted, costs) {
-    advice = Advice(loaded.drive, loaded.duty, loaded.stock, fitted, costs)
+    advice = Advice(loaded.drive, loaded.duty, loaded.stock, fitted, costs, options.budget)
     succeeds
       and result.is_rejected == advice.ranked.is_empty()
       and warns_as_needed(result.text, loaded, advice.trials())
   }
 
   (fitted, costs) = loaded.for_swap()
-  advice = Advice(loaded.drive, loaded.duty, loaded.stock, fitted, costs)
+  advice = Advice(loaded.drive, loaded.duty, loaded.stock, fitted, costs, options.budget)
   Answer {
-    text: report.choices(loaded, advice, costs, options.top),
+    text: report.choices(loaded, advice, costs, options.budget, options.top),
     is_rejected: advice.ranked.is_empty(),
   }
 }

@@ -18,6 +18,12 @@ const swap_saves: Str = embed "../test/expected/swap_saves.txt"
 const swap_keep: Str = embed "../test/expected/swap_keep.txt"
 const swap_rejected: Str = embed "../test/expected/swap_rejected.txt"
 const swap_mixed: Str = embed "../test/expected/swap_mixed.txt"
+const budget_exact: Str = embed "../test/expected/budget_exact.txt"
+const budget_short: Str = embed "../test/expected/budget_short.txt"
+const budget_zero: Str = embed "../test/expected/budget_zero.txt"
+const budget_rejected: Str = embed "../test/expected/budget_rejected.txt"
+const budget_free: Str = embed "../test/expected/budget_free.txt"
+const budget_largest: Str = embed "../test/expected/budget_largest.txt"
 
 // Runs a test's commands on a machine that has this text in ojek.json.
 fn with_sheet(text: Str, scene: fn()) {
@@ -401,6 +407,94 @@ test "nothing pays back if what's fitted has no fuel figure" with scenarios {
     lines = run_command("swap ojek.json").stdout.lines()
     expect lines[1] == "Advice: swap to #1, since what's fitted is rejected."
     expect lines.size == 4 + 10 and lines[4..].all(line => line.words().get(3) == "-")
+  })
+}
+
+test "a cost of exactly the budget is within it, and --top counts what's left" with scenarios {
+  with_sheet(sheet.example, () => {
+    expect run_command("swap ojek.json --budget 100000 --top 3")
+      == CommandResult { stdout: budget_exact }
+  })
+}
+
+test "swap keeps what's fitted if the budget covers no swap that saves" with scenarios {
+  with_sheet(sheet.example, () => {
+    expect run_command("swap ojek.json --budget 99999") == CommandResult { stdout: budget_short }
+    expect run_command("swap ojek.json --budget 0") == CommandResult { stdout: budget_zero }
+  })
+}
+
+test "rejected parts are swapped within the budget, and never kept for want of one" with scenarios {
+  with_sheet(fitting("18"), () => {
+    expect run_command("swap ojek.json --budget 90000") == CommandResult { stdout: budget_rejected }
+
+    (budget, printed) = each((0, "0"), (89_999, "89,999"))
+    expect run_command("swap ojek.json --budget {budget}") == CommandResult {
+      exit_code: 1,
+      stdout: "Fitted: 6 x 18 g, 1.995 L/100 km, REJECTED: can't climb the ramp\n"
+        + "Budget: {printed}\nAdvice: nothing passes.\n",
+    }
+  })
+}
+
+test "a swap that costs nothing fits a budget of 0" with scenarios {
+  free =
+    fitting("12").replace(`"price": 65000`, `"price": 0`).replace(`"labor": 35000`, `"labor": 0`)
+  with_sheet(free, () => {
+    expect run_command("swap ojek.json --budget 0") == CommandResult { stdout: budget_free }
+  })
+}
+
+test "a budget that covers everything only adds its line" with scenarios {
+  with_sheet(up_to(60, sheet.example), () => {
+    expect run_command("swap ojek.json --budget 100000000 --top 2")
+      == CommandResult { stdout: budget_largest }
+    expect run_command("swap ojek.json --top 2").stdout
+      == budget_largest.replace("Budget: 100,000,000\n", "")
+  })
+}
+
+test "a choice that's over the budget has no part in the warning" with scenarios {
+  // The fitted rollers are too light to go as fast as others.
+  light = fitting("8", 340, 9)
+  with_sheet(up_to(60, light), () => {
+    expect run_command("swap ojek.json").stdout.ends_with("top_speed_kmh to 86.\n")
+    expect run_command("swap ojek.json --budget 0").stdout.ends_with("top_speed_kmh to 84.\n")
+    expect run_command("show ojek.json").stdout.ends_with("top_speed_kmh to 84.\n")
+
+    write_file("ojek.json", up_to(84, light))
+    expect run_command("swap ojek.json").stdout.contains("Warning")
+    expect not run_command("swap ojek.json --budget 0").stdout.contains("Warning")
+  })
+}
+
+test "a budget is whole money up to 100,000,000, without commas" with scenarios {
+  with_sheet(sheet.example, () => {
+    for budget in ["100000001", "-1"] {
+      expect run_command("swap ojek.json --budget {budget}")
+        == refused("--budget must be 0 to 100000000 (see --help)")
+    }
+
+    for budget in ["99999.5", "100,000", "100.000", "100_000", "1e5", "lots", ""] {
+      expect run_command("swap ojek.json --budget={budget}")
+        == refused("--budget has to be an integer (see --help)")
+    }
+
+    expect run_command("swap ojek.json --budget 99999999999999999999")
+      == refused("--budget is out of range (see --help)")
+    expect run_command("swap ojek.json --budget")
+      == refused("--budget needs a value after it: N (see --help)")
+  })
+}
+
+test "only swap's command line takes a budget, and its help says so" with scenarios {
+  with_sheet(sheet.example, () => {
+    expect run_command("swap --help").stdout.contains("--budget N  the most to spend on parts and")
+    expect run_command("{each("rank", "show")} ojek.json --budget 100000")
+      == refused("unknown option --budget (see --help)")
+
+    write_file("ojek.json", sheet.example.replace(`"labor":`, `"budget": 100000, "labor":`))
+    expect run_command("swap ojek.json") == refused("ojek.json: costs.budget: isn't allowed here")
   })
 }
 

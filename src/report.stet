@@ -1,7 +1,7 @@
 // Words the results for a mechanic.
 import unicode { Align }
 import ./fuel { Fuel, Leg }
-import ./money { Costs }
+import ./money { Costs, Money }
 import ./ranking { Ranking, Trial }
 import ./rollers { Fill, Grams, Refusal }
 import ./sheet { Sheet }
@@ -86,13 +86,15 @@ fn rejected_table(rejected: [Trial]) -> Text {
   unicode.format_table([trial_heading + ["Rejected because it"]] + rows, trial_alignments)
 }
 
-// Describes what's fitted, says whether to swap it, and lists the best `top` choices.
-pub fn choices(sheet: Sheet, advice: Advice, costs: Costs, top: Size) -> Text {
+// Describes what's fitted and any budget, says whether to swap it, and lists the best `top`
+// choices.
+pub fn choices(sheet: Sheet, advice: Advice, costs: Costs, budget: Money?, top: Size) -> Text {
   claim result.ends_with(warning(sheet, advice.trials()))
 
   fitted = advice.fitted
   used = if fitted.verdict.fuel is some(figure) { "{figure} L/100 km" } else { "no fuel figure" }
   opening = "Fitted: {fill_name(fitted.fill)}, {used}, {verdict_words(fitted)}\n"
+    + (if budget is some(limit) { "Budget: {limit.with_commas()}\n" } else { "" })
     + "Advice: {advice_words(advice, costs)}\n"
 
   if advice.ranked.is_empty() { return opening }
