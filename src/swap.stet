@@ -4,7 +4,7 @@ import ./duty { Duty }
 import ./fuel
 import ./money { Costs, Money }
 import ./ranking { Fitted, Spring, Stock, Trial }
-import ./rollers { Grams }
+import ./rollers { Fill, Grams }
 import ./supply { Supply }
 import ./verdict { Fault }
 
@@ -24,19 +24,27 @@ spec fn has_same_figures(spring: Spring, other: Spring) -> Bool {
   spring.preload_n == other.preload_n and spring.rate_n_per_mm == other.rate_n_per_mm
 }
 
-// It pays for a set of each weight that runs out, a spring that's new, the labor and its own fuel.
+// A set of each weight that runs out, a spring that's new and the labor, unless nothing changes.
+spec fn cost_of(fill: Fill, spring: Spring, fitted: Fitted, supply: Supply, costs: Costs) -> Int {
+  has_same_spring = has_same_figures(spring, fitted.spring)
+  if has_same_spring and fill.slots == fitted.fill.slots { return 0 }
+  spring_price = if has_same_spring { 0 } else { spring.price else 0 }
+  supply.bill(fill.slots, 1) + spring_price + costs.labor
+}
+
+spec fn is_too_dear(cost: Int, budget: Money?) -> Bool { budget is some(limit) and cost > limit }
+
+// It pays for its own parts, labor and fuel.
 spec fn is_priced(choice: Choice, fitted: Fitted, supply: Supply, costs: Costs) -> Bool {
   (slots, spring) = (choice.trial.fill.slots, choice.trial.spring)
   has_same_spring = has_same_figures(spring, fitted.spring)
-  spring_price = if has_same_spring { 0 } else { spring.price else 0 }
   choice.is_kept == (has_same_spring and slots == fitted.fill.slots)
     and (has_same_spring or spring.price is not none)
     and supply.can_fill(slots, 1)
     and (every grams: Grams {
       choice.sets_to_buy.has(grams) == supply.runs_out(grams, slots, 1)
     })
-    and choice.cost
-      == (if choice.is_kept { 0 } else { supply.bill(slots, 1) + spring_price + costs.labor })
+    and choice.cost == cost_of(choice.trial.fill, spring, fitted, supply, costs)
     and choice.trial.verdict.fuel is some(used)
     and costs.is_fuel_bill(choice.total - choice.cost, used)
 }
@@ -74,12 +82,15 @@ fn rank(
 ) -> List<Choice> {
   claim every choice in result {
     is_priced(choice, fitted, supply, costs)
+      and not is_too_dear(choice.cost, budget)
       and choice.trial.passes()
       and any trial in trials { identical(choice.trial, trial) }
   }
 
   claim every trial in trials {
-    not trial.passes() or any choice in result { identical(choice.trial, trial) }
+    not trial.passes()
+      or is_too_dear(cost_of(trial.fill, trial.spring, fitted, supply, costs), budget)
+      or any choice in result { identical(choice.trial, trial) }
   }
 
   claim every i in 0..result.size {
@@ -134,7 +145,13 @@ pub fn Advice.new(
     choice.trial.passes() and ranking.knows_its_reach(choice.trial, drive, duty)
   }
 
-  // Every choice that has no fault is listed, and none has a lower total than the first.
+  // The rider is never offered what they can't pay for.
+  claim if budget is some(limit) {
+    every choice in result.ranked { choice.cost <= limit }
+  }
+
+  // Every choice that has no fault and isn't too dear is listed, and none has a lower total than
+  // the first.
   spec others = stock.springs.filter(spring => not has_same_figures(spring, fitted.spring))
   claim every spring in [fitted.spring] + others {
     every fill in rollers.cheapest_fills(
@@ -145,6 +162,10 @@ pub fn Advice.new(
       (any fault: Fault {
         verdict.is_true_of(fault, drive, duty, ranking.tune(fill, spring))
       })
+        or is_too_dear(
+          cost_of(fill, spring, fitted, Supply(stock.rollers, fitted.fill.slots), costs),
+          budget,
+        )
         or any choice in result.ranked {
           identical(choice.trial.fill, fill) and identical(choice.trial.spring, spring)
         }
@@ -155,7 +176,8 @@ pub fn Advice.new(
     every j in i..result.ranked.size { result.ranked[i].total <= result.ranked[j].total }
   }
 
-  // A rider whose parts pass is told either to keep them, or to swap for less than they'd burn.
+  // On any budget, a rider whose parts pass is told either to keep them, or to swap for less than
+  // they'd burn.
   claim identical(result.fitted, Trial(drive, duty, fitted.fill, fitted.spring))
   claim if result.fitted.passes() {
     result.ranked.size > 0
@@ -174,6 +196,10 @@ pub fn Advice.new(
     any tried in springs { identical(tried, spring) }
   }
 
+  prove every tried in springs {
+    identical(tried, fitted.spring) or any spring in stock.springs { identical(tried, spring) }
+  }
+
   prove identical(springs[0], fitted.spring)
   prove every trial in trials {
     trial.passes()
@@ -190,6 +216,7 @@ pub fn Advice.new(
       (any fault: Fault {
         verdict.is_true_of(fault, drive, duty, ranking.tune(fill, spring))
       })
+        or is_too_dear(cost_of(fill, spring, fitted, supply, costs), budget)
         or any choice in ranked {
           identical(choice.trial.fill, fill) and identical(choice.trial.spring, spring)
         }
