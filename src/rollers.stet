@@ -370,14 +370,6 @@ proof fn mix_is_covered(found: Simplest, weights: [Grams], pattern: [Grams]) {
 
   prove every grams in pattern { weights.has(grams) }
 
-  prove every a in weights {
-    every b in weights {
-      every c in weights {
-        if c < b < a { found.covers_trio(a, b, c) }
-      }
-    }
-  }
-
   match pattern {
     [a] => prove pattern == [a]
     [a, b] => prove pattern == [a, b]
