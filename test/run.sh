@@ -36,6 +36,10 @@ sed -E 's/"(price|fuel_per_l|labor)": [0-9]+/"\1": 100000000/g; s/"km": 20000/"k
 expect_exit 0 swap dear.json
 expect_line out '^Advice: swap to #1, which saves 74,700,000,000 over 1,000,000 km\.$'
 
+# Parts and labor together are over even the largest budget.
+expect_exit 0 swap dear.json --budget 100000000
+expect_line out "^Advice: keep what's fitted\.$"
+
 expect_exit 1 show ojek.json --rollers 8 --spring 2000rpm
 expect_line out 'REJECTED: overspeeds the engine$'
 expect_exit 2 rank missing.json
@@ -88,3 +92,13 @@ expect_line out '^2,688 of 14,280 combinations passed'
 # As in the example, the best swap reaches 93 g in all, and it buys the cheapest set that can.
 expect_exit 0 swap large.json --top 1000000
 expect_line out '^ +1 +4,193,200 +91,200 .* 12 x 7\.75 g +7\.75 g +fitted '
+
+# A budget just short of that leaves the same rows in the same order, less those that cost more.
+rows_within() {
+  awk -v budget="$1" '$1 ~ /^[0-9]+$/ { $1 = ""; gsub(/,/, "", $3); if ($3 + 0 <= budget) print }' out
+}
+
+rows_within 91199 > wanted
+expect_exit 0 swap large.json --top 1000000 --budget 91199
+rows_within 1000000000 > listed
+[ -s listed ] && cmp wanted listed || { echo "the budget left the wrong rows:"; cat out; exit 1; }
