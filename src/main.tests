@@ -24,6 +24,7 @@ const budget_zero: Str = embed "../test/expected/budget_zero.txt"
 const budget_rejected: Str = embed "../test/expected/budget_rejected.txt"
 const budget_free: Str = embed "../test/expected/budget_free.txt"
 const budget_largest: Str = embed "../test/expected/budget_largest.txt"
+const spaced_show: Str = embed "../test/expected/spaced_show.txt"
 
 // Runs a test's commands on a machine that has this text in ojek.json.
 fn with_sheet(text: Str, scene: fn()) {
@@ -529,6 +530,48 @@ test "a mistake in what's fitted stops every command" with scenarios {
   with_sheet(fitting("8, 10, 12, 15"), () => {
     expect run_command("{each("rank", "swap", "show --rollers 12 --spring soft")} ojek.json")
       == refused("ojek.json: fitted.rollers: 4 weights can't be repeated to fill 6 slots")
+  })
+}
+
+// The example, with a ramp through these travels and radii.
+fn with_ramp(points: [(F64, F64)]) -> Text {
+  (head, some(rest)) = sheet.example.cut_text(`"ramp_shape": [`) else panic("it has a ramp")
+  tail = rest.cut(']').1 else panic("the ramp ends")
+  written = points.map(((travel, radius)) => {
+    "\{\"travel_mm\": {travel.to_fixed(2)}, \"roller_radius_mm\": {radius.to_fixed(1)}}"
+  })
+
+  "{head}\"ramp_shape\": [{written.join(", ")}]{tail}"
+}
+
+const too_close: Str = "neighboring points must be at least 1 mm of travel apart"
+const too_uneven: Str = "no gap in travel may be more than twice as long as a gap next to it"
+
+test "uneven ramp points stop every command, even past the pulley's reach" with scenarios {
+  points = each([(0.0, 28.0), (1.0, 31.0), (13.0, 43.0)], [(0.0, 28.0), (13.0, 41.0), (14.0, 41.2)])
+  with_sheet(with_ramp(points), () => {
+    expect run_command("{each("rank", "swap", "show --rollers 8 --spring 2000rpm")} ojek.json")
+      == refused("ojek.json: scooter.variator.ramp_shape: {too_uneven}")
+  })
+}
+
+test "so do ramp points that are close together" with scenarios {
+  points = List.filled_by(53, quarters => {
+    x = F64(quarters) / 4.0
+    (x, 28.0 + 1.7 * x - 0.0473 * x * x)
+  })
+
+  with_sheet(with_ramp(points), () => {
+    expect run_command("{each("rank", "swap", "show --rollers 18")} ojek.json")
+      == refused("ojek.json: scooter.variator.ramp_shape: {too_close}")
+  })
+}
+
+test "gaps of exactly 1 mm and exactly twice are allowed, and show the overspeed" with scenarios {
+  points = [(0.0, 28.0), (1.0, 31.0), (3.0, 33.0), (7.0, 37.0), (11.0, 41.0), (13.0, 43.0)]
+  with_sheet(with_ramp(points), () => {
+    expect run_command("show ojek.json --rollers 8 --spring 2000rpm --step 30")
+      == CommandResult { exit_code: 1, stdout: spaced_show }
   })
 }
 
