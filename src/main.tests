@@ -575,6 +575,34 @@ test "gaps of exactly 1 mm and exactly twice are allowed, and show the overspeed
   })
 }
 
+type Nudge = Int where -1 <= it <= 1
+type Halves = Int where 1 <= it <= 8
+
+// Each is a whole number of half millimeters or a hundredth off one, so many are on a rule's edge.
+type Gaps = List<(Halves, Nudge)> where 1 <= it.size <= 6
+
+test "a ramp is refused just when its spacing breaks a rule, and the message gives that rule" (
+  drawn: Gaps,
+) {
+  gaps = drawn.map(((halves, nudge)) => 50 * halves + nudge)
+  points = List.filled_by(gaps.size + 1, at => (F64(gaps[..at].sum()) / 100.0, 28.0 + F64(at)))
+
+  var broken = List<Str>()
+  for at, gap in gaps {
+    if gap < 100 { broken.push(too_close) }
+    for beside in [at - 1, at + 1] {
+      if gaps.get(beside) is some(other) and gap > 2 * other { broken.push(too_uneven) }
+    }
+  }
+
+  _ = sheet.parse(with_ramp(points)) catch e {
+    expect broken.any(rule => e.message == "scooter.variator.ramp_shape: {rule}")
+    return
+  }
+
+  expect broken == []
+}
+
 test "a missing or mistaken file is reported" with scenarios {
   with_sheet("\{}", () => {
     expect run_command("show nowhere --rollers 12 --spring soft")

@@ -18,7 +18,16 @@ data WrittenSpring { preload_n: Newtons, rate_n_per_mm: SpringRate }
 
 Written is Json
 
-pub data Sheet { drive: Drive, duty: Duty, stock: Stock, fitted: Fitted?, costs: Costs? }
+// Every command that gives a verdict works from one of these.
+pub type Sheet {
+  pub readonly drive: Drive,
+  pub readonly duty: Duty,
+  pub readonly stock: Stock,
+  pub readonly fitted: Fitted?,
+  pub readonly costs: Costs?,
+}
+  claim variator.is_well_spaced(@drive.scooter.variator.ramp_shape)
+
 pub data Invalid { message: Text }
 
 // The fitted roller in each slot. There are none if the file doesn't say what's fitted.

@@ -21,6 +21,19 @@ fn rises(shape: [RampPoint]) -> Bool {
   }
 }
 
+// The points can settle the ramp's shape. No gap in travel is under 1 mm, or over twice as long as
+// the gap on either side of it. A travel's units are hundredths of a millimeter.
+pub spec fn is_well_spaced(shape: [RampPoint]) -> Bool {
+  opaque
+  every i in 1..shape.size {
+    gap = shape[i].travel_mm.units - shape[i - 1].travel_mm.units
+    gap >= 100
+      and (i == 1 or gap <= 2 * (shape[i - 1].travel_mm.units - shape[i - 2].travel_mm.units))
+      and (i == shape.size - 1
+        or gap <= 2 * (shape[i + 1].travel_mm.units - shape[i].travel_mm.units))
+  }
+}
+
 pub data Variator { slots: SlotCount, ramp_shape: RampShape }
 
 // How far the rollers move outward for each unit that the pulley closes.
