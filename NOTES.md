@@ -16,6 +16,7 @@
 10. Whatever `swap` advises or lists passes every check that a ranked combination does.
 11. Every roller in a choice is either already fitted, and used once, or comes from a stocked set that's charged for.
 12. Nothing that `swap` advises or lists costs more than the budget, and the budget takes away only what's too dear.
+13. No verdict comes from a ramp with two points under 1 mm of travel apart, or with a gap in travel that's more than twice as long as one next to it.
 
 ## Other rules
 - The engine and the belt must be safe at full throttle, on each typical ride and on each cruise, up to the top speed that the mechanic states, even if it takes a downhill to get there.
@@ -37,6 +38,7 @@
 - Below its curve, the engine's torque fades to nothing. Above it, the torque holds, with no limiter. Past either end, each turn of the engine burns what it does at that end for the same torque. So a curve that starts high can understate the climb of heavy rollers, and reject them.
 - A descent that needs no throttle burns the no-load fuel flow.
 - The file is JSON that may have comments, of at most 10,000,000 bytes. An unknown name is a mistake, and so is a figure outside a range that's far wider than any scooter needs. The message gives the range.
+- If a ramp breaks both spacing rules, the message gives the one about 1 mm.
 - Roller weights and the ramp shape take two decimal places, grades one, and speeds none. A weight may be listed twice, but two springs can't share a name. Where the file has `fitted`, no stocked spring may be called that.
 - If nothing passes, `rank` lists every rejected combination without being asked.
 - Money is whole, from 0 to 100,000,000, and fuel costs at least 1. `km` is whole, from 1 to 1,000,000. A mistake in a price, `fitted` or `costs` stops every command that reads the file.

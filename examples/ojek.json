@@ -22,6 +22,8 @@
     "variator": {
       "slots": 6, // the number of rollers
       // How far a roller's center is from the shaft's, as the front pulley closes from fully open.
+      // Measure a point every 2 mm or so. Neighboring points must be at least 1 mm of travel apart,
+      // and no gap in travel may be more than twice as long as a gap next to it.
       "ramp_shape": [
         { "travel_mm": 0, "roller_radius_mm": 28.0 },
         { "travel_mm": 2, "roller_radius_mm": 31.4 },

@@ -60,6 +60,10 @@ pub fn parse(source: [u8]) -> Sheet {
     fail Invalid { message: "scooter.pulleys: {misfit.message}" }
   }
 
+  if variator.bad_spacing(drive.scooter.variator.ramp_shape) is some(spacing) {
+    fail Invalid { message: "scooter.variator.ramp_shape: {spacing.message}" }
+  }
+
   fitted = written.fitted.map(parts => fit(parts, written.scooter.variator.slots, written.stock))
   Sheet { drive, duty: written.duty, stock: written.stock, fitted, costs: written.costs }
 }

@@ -14,7 +14,7 @@ test "the example is read, comments and all" {
 
 test "a mistake is named, with its place" {
   expect complaint(`"slots": 6,`, `"slots": 6`)
-    == "must be JSON, but has a syntax error at line 25, column 7"
+    == "must be JSON, but has a syntax error at line 27, column 7"
   expect complaint(`"slots": 6,`, "") == "scooter.variator.slots: is needed"
   expect complaint(`"load_kg"`, `"laod_kg"`)
     == "duty.rides[1].laod_kg: isn't allowed here. Did you mean load_kg?"

@@ -34,6 +34,26 @@ pub spec fn is_well_spaced(shape: [RampPoint]) -> Bool {
   }
 }
 
+// The rollers' push goes by the slopes between the points. Rounding in the radii swamps the slope
+// of a short stretch, and a short stretch's slope is blended too far into a long one beside it.
+pub table BadSpacing | message: Str {
+  too_close          | "neighboring points must be at least 1 mm of travel apart"
+  too_uneven         | "no gap in travel may be more than twice as long as a gap next to it"
+}
+
+// Says why these points can't settle the ramp's shape.
+pub fn bad_spacing(shape: RampShape) -> BadSpacing? {
+  claim (result is none) == is_well_spaced(shape)
+
+  gaps = List.filled_by(shape.size - 1, i => shape[i + 1].travel_mm - shape[i].travel_mm)
+  if gaps.any(gap => gap < 1) { return :too_close }
+  for i in 1..gaps.size {
+    if gaps[i] > gaps[i - 1] * 2 or gaps[i - 1] > gaps[i] * 2 { return :too_uneven }
+  }
+
+  none
+}
+
 pub data Variator { slots: SlotCount, ramp_shape: RampShape }
 
 // How far the rollers move outward for each unit that the pulley closes.
