@@ -433,7 +433,33 @@ test "rejected parts are swapped within the budget, and never kept for want of o
     expect run_command("swap ojek.json --budget {budget}") == CommandResult {
       exit_code: 1,
       stdout: "Fitted: 6 x 18 g, 1.995 L/100 km, REJECTED: can't climb the ramp\n"
-        + "Budget: {printed}\nAdvice: nothing passes.\n",
+        + "Budget: {printed}\n"
+        + "Advice: nothing passes within the budget. The cheapest swap that passes costs 90,000.\n",
+    }
+  })
+}
+
+test "if only the budget is short, swap names the cheapest cost, whatever its total"
+    with scenarios {
+  with_sheet(fitting("13", 130, 4), () => {
+    expect run_command("swap ojek.json --budget 109999") == CommandResult {
+      exit_code: 1,
+      stdout: "Fitted: 6 x 13 g, 1.985 L/100 km, REJECTED: slips the belt, can't climb the ramp\n"
+        + "Budget: 109,999\n"
+        + "Advice: nothing passes within the budget. The cheapest swap that passes costs 110,000.\n",
+    }
+
+    expect run_command("swap ojek.json --budget 110000").exit_code == 0
+    expect run_command("swap ojek.json").stdout.lines()[4].words().get(2) != "110,000"
+  })
+}
+
+test "if nothing passes at any price, swap says so on a budget too" with scenarios {
+  with_sheet(sheet.example.replace(`"grade_percent": 22`, `"grade_percent": 35`), () => {
+    expect run_command("swap ojek.json --budget 100000") == CommandResult {
+      exit_code: 1,
+      stdout: "Fitted: 6 x 13 g, 2.124 L/100 km, REJECTED: can't climb the ramp\n"
+        + "Budget: 100,000\nAdvice: nothing passes.\n",
     }
   })
 }
