@@ -464,6 +464,42 @@ test "if nothing passes at any price, swap says so on a budget too" with scenari
   })
 }
 
+type Preload = Int where 100 <= it <= 300
+type Grade = Int where 20 <= it <= 30
+type Thousands = Int where 0 <= it <= 150
+
+test "swap says that nothing passes only if no budget would do, and else names the least that would" (
+  grams: Weight,
+  preload_n: Preload,
+  grade: Grade,
+  labor: Thousands,
+  budget: Thousands,
+) {
+  set_time_limit(120s)
+  loaded = sheet.parse(
+    up_to(60, fitting("{grams}", preload_n))
+      .replace(`"sets": 3`, `"sets": 0`)  // Fewer weights keep it quick.
+      .replace(`"sets": 4`, `"sets": 0`)
+      .replace(`"grade_percent": 22`, "\"grade_percent\": {grade}")
+      .replace(`"labor": 35000`, "\"labor\": {1000 * labor}")
+  )
+
+  answer = advise(loaded, Swap { budget: 1000 * budget })
+  lines = answer.text.lines()
+  is_incurable = advise(loaded, Swap { budget: none }).is_rejected
+  expect (lines[2] == "Advice: nothing passes.") == is_incurable
+  expect lines[2].contains("nothing passes") == answer.is_rejected
+  if not answer.is_rejected { return }
+
+  expect lines.size == 3  // There's no table and no warning.
+  if is_incurable { return }
+
+  named = lines[2].trim_suffix(".").cut_text(" costs ").1 else panic("it names no cost")
+  cost = named.replace(",", "").to_int() else panic("the cost isn't a number")
+  expect not advise(loaded, Swap { budget: cost }).is_rejected
+  expect advise(loaded, Swap { budget: cost - 1 }).is_rejected
+}
+
 test "a swap that costs nothing fits a budget of 0" with scenarios {
   free =
     fitting("12").replace(`"price": 65000`, `"price": 0`).replace(`"labor": 35000`, `"labor": 0`)
