@@ -1,7 +1,7 @@
 # Notes
 
 ## Open questions
-- What should `swap` say if what's fitted is rejected, and the budget covers no swap that passes? The budget's ticket says `keep what's fitted.` whenever the budget covers no swap, but that would recommend a rejected combination, against rules 1, 7 and 10. So the rules are kept: it says `nothing passes.`, lists nothing and exits with 1, as it does whenever no choice is left. Should it also say that a dearer swap would pass, and what that costs?
+None.
 
 ## Rules that must always hold
 1. A combination that slips the belt, overspeeds the engine or can't climb the ramp with a passenger is never recommended.
@@ -17,6 +17,7 @@
 11. Every roller in a choice is either already fitted, and used once, or comes from a stocked set that's charged for.
 12. Nothing that `swap` advises or lists costs more than the budget, and the budget takes away only what's too dear.
 13. No verdict comes from a ramp with two points under 1 mm of travel apart, or with a gap in travel that's more than twice as long as one next to it.
+14. `swap` says `nothing passes.` only if nothing passes at any price, and any cheapest Cost that it names is the smallest budget that gets a swap.
 
 ## Other rules
 - The engine and the belt must be safe at full throttle, on each typical ride and on each cruise, up to the top speed that the mechanic states, even if it takes a downhill to get there.
@@ -47,7 +48,7 @@
 - A weight is free if a fill takes no more of it than are fitted. Otherwise one set is bought, at the lowest price at which it's in stock.
 - Of fills with the same total weight, `swap` counts one: the fitted one, else the cheapest, then the one with the fewest weights, then the closest, and then the one whose heaviest roller is lightest.
 - Cost is the parts bought, plus labor once, or 0 for keeping everything. Total adds the fuel for `km` at the printed L/100 km, rounded up to whole money.
-- A budget limits Cost, and not Total. A Cost that equals it is within it. Without `--budget` there's no limit, even on a Cost above 100,000,000.
+- A budget limits Cost, and not Total. A Cost that equals it is within it. Without `--budget` there's no limit, even on a Cost above 100,000,000. If the cheapest swap costs more than that, its Cost is still named, and it's listed only without `--budget`.
 - Pays back is the first whole km at which the fuel saved, by the printed figures and before any rounding of money, covers Cost. So a swap that costs nothing and saves fuel pays back at 0 km. It's `never` if no fuel is saved, and `-` for keeping everything, or if what's fitted has no fuel figure.
 - On equal Total, keeping everything comes first, then the lower Cost, and then `rank`'s order, with the fitted spring before the stocked ones.
 - Without `fitted` in the file, `show` needs both `--rollers` and `--spring`.

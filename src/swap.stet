@@ -71,26 +71,30 @@ fn Choice.new(trial: Trial, fitted: Fitted, supply: Supply, costs: Costs) -> Cho
   }
 }
 
-// Prices the trials that pass, drops those over the budget, and puts the lowest total first. On a
-// tie, keeping everything wins, then the lower cost, and then `rank`'s order.
-fn rank(
-  trials: [Trial],
-  fitted: Fitted,
-  supply: Supply,
-  costs: Costs,
-  budget: Money?,
-) -> List<Choice> {
+// Prices the trials that pass, in `rank`'s order.
+fn priced(trials: [Trial], fitted: Fitted, supply: Supply, costs: Costs) -> List<Choice> {
   claim every choice in result {
     is_priced(choice, fitted, supply, costs)
-      and not is_too_dear(choice.cost, budget)
       and choice.trial.passes()
       and any trial in trials { identical(choice.trial, trial) }
   }
 
   claim every trial in trials {
-    not trial.passes()
-      or is_too_dear(cost_of(trial.fill, trial.spring, fitted, supply, costs), budget)
-      or any choice in result { identical(choice.trial, trial) }
+    not trial.passes() or any choice in result { identical(choice.trial, trial) }
+  }
+
+  ranking.rank(trials).map(trial => Choice(trial, fitted, supply, costs))
+}
+
+// Drops the choices that are over the budget, and puts the lowest total first. On a tie, keeping
+// everything wins, then the lower cost, and then the order that they came in.
+fn rank(choices: [Choice], budget: Money?) -> List<Choice> {
+  claim every listed in result {
+    not is_too_dear(listed.cost, budget) and any choice in choices { identical(listed, choice) }
+  }
+
+  claim every choice in choices {
+    is_too_dear(choice.cost, budget) or any listed in result { identical(listed, choice) }
   }
 
   claim every i in 0..result.size {
@@ -100,7 +104,6 @@ fn rank(
     }
   }
 
-  choices = ranking.rank(trials).map(trial => Choice(trial, fitted, supply, costs))
   affordable = choices.filter(choice => budget is not some(limit) or choice.cost <= limit)
   affordable.sorted_by(choice => (choice.total, not choice.is_kept, choice.cost))
 }
@@ -108,6 +111,7 @@ fn rank(
 pub data Advice {
   fitted: Trial,         // Whether it passes or not.
   ranked: List<Choice>,  // The first is the one that's advised.
+  least_cost: Size?,     // Of all the choices that pass, whatever the budget.
 }
 
 // Everything that's in stock has to have a price. With no budget, no choice is too dear.
@@ -190,7 +194,8 @@ pub fn Advice.new(
   springs = [fitted.spring] + stock.springs.filter(spring => differs(spring, fitted.spring))
   trials = ranking.try_each(drive, duty, fills, springs)
   as_fitted = Trial(drive, duty, fitted.fill, fitted.spring)
-  ranked = rank(trials, fitted, supply, costs, budget)
+  choices = priced(trials, fitted, supply, costs)
+  ranked = rank(choices, budget)
 
   prove every spring in others {
     any tried in springs { identical(tried, spring) }
@@ -235,7 +240,7 @@ pub fn Advice.new(
     }
   }
 
-  Advice { fitted: as_fitted, ranked }
+  Advice { fitted: as_fitted, ranked, least_cost: choices.map(choice => choice.cost).min() }
 }
 
 // The trial of every choice that passed, within the budget.
