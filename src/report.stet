@@ -103,10 +103,12 @@ pub fn choices(sheet: Sheet, advice: Advice, costs: Costs, budget: Money?, top: 
 }
 
 fn advice_words(advice: Advice, costs: Costs) -> Text {
-  least_cost = advice.least_cost else return "nothing passes."
+  claim (result == "nothing passes.") == (advice.cheapest is none)
+
+  cheapest = advice.cheapest else return "nothing passes."
   best = advice.ranked.first()
     else return "nothing passes within the budget. "
-      + "The cheapest swap that passes costs {least_cost.with_commas()}."
+      + "The cheapest swap that passes costs {cheapest.cost.with_commas()}."
 
   if best.is_kept { return "keep what's fitted." }
   saving = advice.saving() else return "swap to #1, since what's fitted is rejected."

@@ -111,7 +111,7 @@ fn rank(choices: [Choice], budget: Money?) -> List<Choice> {
 pub data Advice {
   fitted: Trial,         // Whether it passes or not.
   ranked: List<Choice>,  // The first is the one that's advised.
-  least_cost: Size?,     // Of all the choices that pass, whatever the budget.
+  cheapest: Choice?,     // Of all that pass, whatever the budget.
 }
 
 // Everything that's in stock has to have a price. With no budget, no choice is too dear.
@@ -180,6 +180,31 @@ pub fn Advice.new(
     every j in i..result.ranked.size { result.ranked[i].total <= result.ranked[j].total }
   }
 
+  // The cheapest is a real cure at its full price, and nothing that has no fault costs less. A
+  // budget leaves the rider with no choice just when it's short of that.
+  claim if result.cheapest is some(choice) {
+    verdict.is_harmless(drive, duty, ranking.tune(choice.trial.fill, choice.trial.spring))
+      and is_priced(choice, fitted, Supply(stock.rollers, fitted.fill.slots), costs)
+  }
+
+  claim every spring in [fitted.spring] + others {
+    every fill in rollers.cheapest_fills(
+      slot_count,
+      Supply(stock.rollers, fitted.fill.slots),
+      fitted.fill,
+    ) {
+      (any fault: Fault {
+        verdict.is_true_of(fault, drive, duty, ranking.tune(fill, spring))
+      })
+        or (result.cheapest is some(choice)
+          and choice.cost
+            <= cost_of(fill, spring, fitted, Supply(stock.rollers, fitted.fill.slots), costs))
+    }
+  }
+
+  claim result.ranked.is_empty()
+    == (result.cheapest is not some(choice) or is_too_dear(choice.cost, budget))
+
   // On any budget, a rider whose parts pass is told either to keep them, or to swap for less than
   // they'd burn.
   claim identical(result.fitted, Trial(drive, duty, fitted.fill, fitted.spring))
@@ -221,6 +246,19 @@ pub fn Advice.new(
       (any fault: Fault {
         verdict.is_true_of(fault, drive, duty, ranking.tune(fill, spring))
       })
+        or any choice in choices {
+          identical(choice.trial.fill, fill)
+            and identical(choice.trial.spring, spring)
+            and choice.cost == cost_of(fill, spring, fitted, supply, costs)
+        }
+    }
+  }
+
+  prove every spring in springs {
+    every fill in fills {
+      (any fault: Fault {
+        verdict.is_true_of(fault, drive, duty, ranking.tune(fill, spring))
+      })
         or is_too_dear(cost_of(fill, spring, fitted, supply, costs), budget)
         or any choice in ranked {
           identical(choice.trial.fill, fill) and identical(choice.trial.spring, spring)
@@ -240,7 +278,7 @@ pub fn Advice.new(
     }
   }
 
-  Advice { fitted: as_fitted, ranked, least_cost: choices.map(choice => choice.cost).min() }
+  Advice { fitted: as_fitted, ranked, cheapest: choices.min_by(choice => choice.cost) }
 }
 
 // The trial of every choice that passed, within the budget.
