@@ -1,7 +1,7 @@
 // Balances the rollers against the rear spring, to find the gear at a road speed.
 import ./belt { Belt, Friction, Grip }
 import ./chassis { Chassis }
-import ./engine { Engine }
+import ./engine { Engine, Torques }
 import ./pulleys { Gear, Millimeters, Pulleys }
 import ./variator { Ramp, Variator }
 
@@ -61,6 +61,7 @@ pub type Drive {
   cam_n_per_nm: F64,
   gears: List<Gear>,  // From the lowest to the highest.
   sharp_rpms: List<F64>,
+  torques: Torques,
 }
 
 pub fn Drive.new(scooter: Scooter) -> Drive {
@@ -77,6 +78,7 @@ pub fn Drive.new(scooter: Scooter) -> Drive {
     cam_n_per_nm: 0.5 / (cam.radius_mm / 1000.0 * cam.degrees.to_radians().tan()),
     gears: searched_travels(ramp, max_travel_mm).map(travel_mm => scooter.pulleys.gear(travel_mm)),
     sharp_rpms: scooter.engine.sharp_rpms(),
+    torques: Torques(scooter.engine),
   }
 }
 
@@ -177,7 +179,7 @@ pub fn Drive.extremes(self, tune: Tune, slower: State, faster: State) -> Extreme
   is_rising = slower.gear.travel_mm <= faster.gear.travel_mm
   (low, high) = if is_rising { (slower.gear, faster.gear) } else { (faster.gear, slower.gear) }
   (least_rpm, most_rpm) = (slower.rpm_in(high), faster.rpm_in(low))
-  (least_nm, most_nm) = @scooter.engine.torque_range_nm(least_rpm, most_rpm)
+  (least_nm, most_nm) = @torques.range_nm(least_rpm, most_rpm)
 
   // More torque always uses more of the grip, since only the cam's part of the squeeze grows too.
   cam_n = @cam_n_per_nm * most_nm * high.rear_radius_mm / low.front_radius_mm
