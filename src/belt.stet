@@ -35,6 +35,29 @@ pub fn Belt.grip(self, gear: Gear, clamp_n: F64, pull_n: F64) -> Grip {
   Grip { front_force_n: front_sum / @wedge, used: pull_n / max_pull_n }
 }
 
+// A push on the front pulley that no pull between these two can exceed, in this gear or a lower
+// one, for this squeeze. The push is concave in the pull until the belt slips, and level from
+// there, so it stays under its tangent at the least pull.
+pub fn Belt.most_push_n(
+  self,
+  gear: Gear,
+  clamp_n: F64,
+  least_pull_n: F64,
+  most_pull_n: F64,
+) -> F64 {
+  max_pull_n = @max_pull_n(gear, clamp_n)
+  (least_n, most_n) = (min(least_pull_n, max_pull_n), min(most_pull_n, max_pull_n))
+  slack_n = @slack_tension_n(gear, clamp_n * @wedge, least_n)
+  creep = @creep_arc(slack_n, least_n)
+  (tight_n, idle_arc) = (slack_n + least_n, gear.front_wrap - creep)
+  creep_sum = least_n / @groove_friction
+
+  // Each newton more of pull raises the tight run, and takes `easing` newtons off the slack one.
+  easing = creep_sum / ((gear.rear_wrap - creep) * tight_n + creep_sum)
+  slope = idle_arc - (idle_arc + creep_sum / slack_n) * easing
+  (tight_n * idle_arc + creep_sum + max(slope, 0.0) * (most_n - least_n)) / @wedge
+}
+
 // The most that it carries without slipping. For one squeeze, it's least in the lowest gear.
 pub fn Belt.max_pull_n(self, gear: Gear, clamp_n: F64) -> F64 {
   clamp_n * @wedge / @rear_sum_at_slip(gear)

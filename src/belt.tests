@@ -1,4 +1,5 @@
 import math { pi }
+import ./samples
 
 // A 28 degree groove, and rubber with a friction of 0.35.
 const half_groove: F64 = F64(14).to_radians()
@@ -62,4 +63,35 @@ test "a slipping belt pushes on the front pulley no harder for more pull" {
   slipping = rubber.grip(gear, 500.0, 1000.0)
   expect slipping.used > 1.0
   expect slipping.front_force_n == rubber.grip(gear, 500.0, 2000.0).front_force_n
+}
+
+type PercentOfGrip = Int where 0 <= it <= 130
+type PercentOfTravel = Int where 0 <= it <= 100
+
+test "no pull between two pushes harder than their most, in that gear or a lower one" (
+  seed: u64,
+  closed: PercentOfTravel,
+  one: PercentOfGrip,
+  other: PercentOfGrip,
+) {
+  scooter = samples.rig(seed).scooter
+  drawn = Belt(scooter.pulleys, scooter.belt_friction)
+  travel_mm = scooter.pulleys.max_travel_mm() * F64(closed) / 100.0
+  highest = scooter.pulleys.gear(travel_mm)
+  percent_n = drawn.max_pull_n(highest, 500.0) / 100.0
+  (least, most) = (min(one, other), max(one, other))
+  most_n = drawn.most_push_n(highest, 500.0, F64(least) * percent_n, F64(most) * percent_n)
+
+  for tenths in 0..=10 {
+    lower = scooter.pulleys.gear(travel_mm * F64(tenths) / 10.0)
+    for percent in least..=most {
+      expect drawn.grip(lower, 500.0, F64(percent) * percent_n).front_force_n
+        <= most_n * (1.0 + 1e-7)
+    }
+  }
+
+  // For a single pull, it's the push itself.
+  pull_n = F64(one) * percent_n
+  expect drawn.most_push_n(highest, 500.0, pull_n, pull_n)
+    .is_near(drawn.grip(highest, 500.0, pull_n).front_force_n, 1e-9)
 }

@@ -84,6 +84,21 @@ pub fn Ramp.corners_mm(self) -> List<F64> { @leverage.map(point => point.travel_
 // The force with which rollers of this total weight close the pulley. The work that they do in
 // flying outward is the work done on the pulley.
 pub fn Ramp.force_n(self, travel_mm: F64, grams: F64, rpm: F64) -> F64 {
+  @outward_n(travel_mm, grams, rpm) * @leverage_at(travel_mm)
+}
+
+// A force that the rollers give at least, anywhere between these two travels.
+pub fn Ramp.least_force_n(self, from_mm: F64, to_mm: F64, grams: F64, rpm: F64) -> F64 {
+  var least = min(@leverage_at(from_mm), @leverage_at(to_mm))
+  for corner in @leverage[@leverage.partition_point(point => point.travel_mm <= from_mm)..] {
+    if corner.travel_mm >= to_mm { break }
+    least = min(least, corner.ratio)
+  }
+
+  @outward_n(from_mm, grams, rpm) * least
+}
+
+fn Ramp.outward_n(self, travel_mm: F64, grams: F64, rpm: F64) -> F64 {
   radius_mm = interpolate(
     @shape,
     travel_mm,
@@ -91,6 +106,9 @@ pub fn Ramp.force_n(self, travel_mm: F64, grams: F64, rpm: F64) -> F64 {
     point => F64(point.roller_radius_mm),
   )
 
-  outward_n = grams / 1000.0 * (rpm * tau / 60.0).powi(2) * radius_mm / 1000.0
-  outward_n * interpolate(@leverage, travel_mm, point => point.travel_mm, point => point.ratio)
+  grams / 1000.0 * (rpm * tau / 60.0).powi(2) * radius_mm / 1000.0
+}
+
+fn Ramp.leverage_at(self, travel_mm: F64) -> F64 {
+  interpolate(@leverage, travel_mm, point => point.travel_mm, point => point.ratio)
 }
