@@ -3,12 +3,16 @@ import ./belt { Belt, Friction, Grip }
 import ./chassis { Chassis }
 import ./engine { Engine, Torques }
 import ./pulleys { Gear, Millimeters, Pulleys }
+import ./spans { Spans }
 import ./variator { Ramp, Variator }
 
 // The shift is searched in at least this many steps, and then the step with the balance is narrowed
 // until it's under a millionth of the travel.
 const search_steps = 32
 const tolerance = 1e-6
+
+// A lead that's above this is beyond any error in working out the forces.
+const sure_lead = 1.000001
 
 pub type CamDegrees = F64 where 1.0 <= it <= 90.0
 pub type Newtons = F64 where 1.0 <= it <= 100_000.0
@@ -33,6 +37,13 @@ pub data Tune { roller_grams: F64, preload_n: Newtons, rate_n_per_mm: SpringRate
 fn Tune.spring_n(self, gear: Gear) -> F64 { @preload_n + @rate_n_per_mm * gear.rear_travel_mm }
 
 pub type Throttle = full | for_thrust(newtons: F64)
+
+fn Throttle.wanted_nm(self, thrust_per_nm: F64) -> F64 {
+  match self {
+    :full => F64.infinity()
+    :for_thrust(newtons) => max(newtons, 0.0) / thrust_per_nm  // Downhill, the brakes do the rest.
+  }
+}
 
 // The transmission at one road speed, in one gear.
 pub data State {
@@ -62,6 +73,8 @@ pub type Drive {
   gears: List<Gear>,  // From the lowest to the highest.
   sharp_rpms: List<F64>,
   torques: Torques,
+  marks: List<Gear>,    // At equal steps of the travel, which are finer for a finer curve.
+  least_pushes: Spans,  // Of 1 g of rollers at 1 rpm, from each mark to the next.
 }
 
 pub fn Drive.new(scooter: Scooter) -> Drive {
@@ -70,6 +83,7 @@ pub fn Drive.new(scooter: Scooter) -> Drive {
   ramp = Ramp(scooter.variator.ramp_shape)
   max_travel_mm = min(scooter.pulleys.max_travel_mm(), ramp.max_travel_mm())
   cam = scooter.torque_cam
+  marks_mm = equal_steps(max_travel_mm, max(search_steps, scooter.engine.curve.size / 2))
   Drive {
     scooter,
     ramp,
@@ -79,12 +93,20 @@ pub fn Drive.new(scooter: Scooter) -> Drive {
     gears: searched_travels(ramp, max_travel_mm).map(travel_mm => scooter.pulleys.gear(travel_mm)),
     sharp_rpms: scooter.engine.sharp_rpms(),
     torques: Torques(scooter.engine),
+    marks: marks_mm.map(travel_mm => scooter.pulleys.gear(travel_mm)),
+    least_pushes: Spans(List.filled_by(marks_mm.size - 1, at => {
+      ramp.least_force_n(marks_mm[at], marks_mm[at + 1], 1.0, 1.0)
+    })),
   }
+}
+
+fn equal_steps(max_travel_mm: F64, count: Size) -> List<F64> {
+  List.filled_by(count + 1, step => max_travel_mm * F64(step) / F64(count))
 }
 
 // Equal steps alone could pass over a weak spot on the ramp, where the pulley sticks.
 fn searched_travels(ramp: Ramp, max_travel_mm: F64) -> List<F64> {
-  steps = List.filled_by(search_steps + 1, step => max_travel_mm * F64(step) / F64(search_steps))
+  steps = equal_steps(max_travel_mm, search_steps)
   corners = ramp.corners_mm().filter(travel_mm => travel_mm < max_travel_mm)
   (steps + corners).sorted_by(travel_mm => travel_mm)
 }
@@ -95,14 +117,23 @@ pub fn Drive.highest(self) -> Gear { @gears[@gears.size - 1] }
 // Returns where the transmission settles. If the forces balance in several gears, that's the
 // lowest, which is the one that a scooter gathering speed comes to first.
 pub fn Drive.settle(self, tune: Tune, kmh: F64, throttle: Throttle) -> State {
-  var low = @state(@lowest(), tune, kmh, throttle)
-  if not low.is_shifting_up() { return low }
+  open = @state(@lowest(), tune, kmh, throttle)
+  if not open.is_shifting_up() { return open }
+  @shift_past(@surely_reached(tune, open, open, throttle), tune, kmh, throttle)
+}
 
-  for gear in @gears[1..] {
+// Finds the first balance, given a gear up to which the rollers are known to leave every one.
+fn Drive.shift_past(self, sure: Gear, tune: Tune, kmh: F64, throttle: Throttle) -> State {
+  next = @gears.partition_point(gear => gear.travel_mm <= sure.travel_mm)
+  var low = @state(@gears[next - 1], tune, kmh, throttle)
+  sure_rpm = low.rpm_in(sure)
+  for gear in @gears[next..] {
     high = @state(gear, tune, kmh, throttle)
 
     // The pulley can also stick within a step, where the engine's torque turns or changes fast.
-    for rpm in reverse @sharp_between(high.rpm, low.rpm) {
+    // Each such gear is aimed at from the last, so two sure ones are tried too, to steady the aim.
+    sharp = @sharp_between(high.rpm, low.rpm)
+    for rpm in reverse sharp.first_items(sharp.partition_point(each => each < sure_rpm) + 2) {
       if not (rpm < low.rpm and @may_stick(low, high, rpm)) { continue }
       share = (low.rpm / rpm).ln() / (low.rpm / high.rpm).ln()
       travel_mm = low.gear.travel_mm + share * (high.gear.travel_mm - low.gear.travel_mm)
@@ -116,6 +147,74 @@ pub fn Drive.settle(self, tune: Tune, kmh: F64, throttle: Throttle) -> State {
   }
 
   low
+}
+
+// Returns a gear that the pulley is sure to reach, at any speed between those of two states. It
+// strides over the marks for as long as the rollers must lead, down to strides of `finest` marks.
+// That takes about as long however many of the curve's points it passes.
+fn Drive.surely_reached(
+  self,
+  tune: Tune,
+  slower: State,
+  faster: State,
+  throttle: Throttle,
+  finest: Size = 1,
+) -> Gear {
+  last = @marks.size - 1
+  var at = 0, stride = @stride_for(slower.lead())
+  while at < last {
+    next = min(at + max(stride, finest), last)
+    lead = @least_lead(at, next, tune, slower, faster, throttle)
+    if lead > sure_lead {
+      at = next
+      stride = @stride_for(lead)
+    } else if next - at > finest {
+      stride = (next - at) / 2
+    } else {
+      break
+    }
+  }
+
+  @marks[at]
+}
+
+// Guesses how many marks a lead will last for. A bad guess only costs time.
+fn Drive.stride_for(self, lead: F64) -> Int {
+  (F64(@marks.size) * lead.ln() / 5.0).to_int_clamped(0, @marks.size)
+}
+
+// A lead that the rollers have at least, in any gear between two marks, and at any speed between
+// those of two states.
+fn Drive.least_lead(
+  self,
+  from: Size,
+  to: Size,
+  tune: Tune,
+  slower: State,
+  faster: State,
+  throttle: Throttle,
+) -> F64 {
+  (low, high) = (@marks[from], @marks[to])
+  least_rpm = slower.rpm_in(high)
+  (weakest_nm, strongest_nm) = @torques.range_nm(least_rpm, faster.rpm_in(low))
+  thrust_per_nm = @scooter.chassis.thrust_per_nm()
+  least_nm = min(weakest_nm, throttle.wanted_nm(thrust_per_nm * low.ratio()))
+  most_nm = min(strongest_nm, throttle.wanted_nm(thrust_per_nm * high.ratio()))
+
+  // In a lower gear the cam may squeeze harder, but the rollers gain more, by the ratio's square.
+  // So the high gear is the worst, and what's left to vary is the pull for each newton of squeeze.
+  clamp_n = tune.spring_n(high) + @cam_n_per_nm * most_nm * high.ratio()
+  least_pull_n = clamp_n * @pull_per_clamp(tune, least_nm, high, low)
+  most_pull_n = clamp_n * @pull_per_clamp(tune, most_nm, low, high)
+  roller_n = @least_pushes.range(from, to).0 * tune.roller_grams * least_rpm.powi(2)
+  roller_n / @belt.most_push_n(high, clamp_n, least_pull_n, most_pull_n)
+}
+
+// It rises with the torque. A higher gear lowers it through the spring, and raises it through the
+// cam, so a bound takes each of those from its own gear.
+fn Drive.pull_per_clamp(self, tune: Tune, torque_nm: F64, for_spring: Gear, for_cam: Gear) -> F64 {
+  spring_n_mm = tune.spring_n(for_spring) * for_spring.front_radius_mm
+  1000.0 * torque_nm / (spring_n_mm + @cam_n_per_nm * torque_nm * for_cam.rear_radius_mm)
 }
 
 // Whether the torque at this speed is far enough from that in two gears to use up the rollers'
@@ -238,11 +337,7 @@ fn Drive.state(self, gear: Gear, tune: Tune, kmh: F64, throttle: Throttle) -> St
 
   thrust_per_nm = chassis.thrust_per_nm() * gear.ratio()
   full_nm = engine.full_torque_nm(rpm)
-  wanted_nm = match throttle {
-    :full => F64.infinity()
-    :for_thrust(newtons) => max(newtons, 0.0) / thrust_per_nm  // Downhill, the brakes do the rest.
-  }
-
+  wanted_nm = throttle.wanted_nm(thrust_per_nm)
   torque_nm = min(wanted_nm, full_nm)
   clamp_n = tune.spring_n(gear) + @cam_n_per_nm * torque_nm * gear.ratio()
   State {
