@@ -294,12 +294,20 @@ pub fn Drive.extremes(self, tune: Tune, slower: State, faster: State) -> Extreme
 // theirs. In any one gear the rollers gain on the belt as the speed rises, except where the torque
 // changes fast. So each gear is only tried where the engine passes one of its sharp speeds.
 pub fn Drive.strays(self, tune: Tune, slower: State, faster: State) -> Bool {
-  lower = @gears[..@gears.partition_point(gear => gear.travel_mm < slower.gear.travel_mm)]
   can_fall = slower.gear != @lowest()
   can_rise = faster.gear != @highest()
-  lower.any(gear => @is_ever(:held, gear, tune, slower, faster))
+  (can_rise and @is_ever(:left, faster.gear, tune, slower, faster))
     or (can_fall and @is_ever(:held, slower.gear, tune, slower, faster))
-    or (can_rise and @is_ever(:left, faster.gear, tune, slower, faster))
+    or (can_fall and @holds_lower(tune, slower, faster))
+}
+
+// Whether any searched gear below the slower state's is held, at a sharp speed between the two.
+fn Drive.holds_lower(self, tune: Tune, slower: State, faster: State) -> Bool {
+  sure = @surely_reached(tune, slower, faster, :full, finest: @marks.size / search_steps)
+  @gears.any(gear => {
+    sure.travel_mm <= gear.travel_mm < slower.gear.travel_mm
+      and @is_ever(:held, gear, tune, slower, faster)
+  })
 }
 
 type Outcome = held | left

@@ -260,3 +260,18 @@ test "it settles in the same gear as when no stretch of the shift is passed over
       .is_near(plain.travel_mm, tolerance * drive.highest().travel_mm)
   }
 }
+
+test "a lower gear is found to hold just when trying every one of them finds it" (
+  drawn: (Curve, u64, samples.SlipPercent?),
+) {
+  set_time_limit(120s)
+  rig = drawn_rig(drawn.0, drawn.1, drawn.2)
+  drive = Drive(rig.scooter)
+  states = List.filled_by(91, kmh => drive.settle(rig.tune, F64(kmh), :full))
+  for kmh in 0..90 {
+    (slower, faster) = (states[kmh], states[kmh + 1])
+    lower = drive.gears.filter(gear => gear.travel_mm < slower.gear.travel_mm)
+    expect drive.holds_lower(rig.tune, slower, faster)
+      == lower.any(gear => drive.is_ever(:held, gear, rig.tune, slower, faster))
+  }
+}
