@@ -1,7 +1,7 @@
 # Notes
 
 ## Open questions
-None.
+- What should `swap` say if the cheapest swap that passes costs over 100,000,000, which is the largest budget? It names that Cost all the same, though `--budget` would refuse the figure that rule 14 promises. The swap is listed only without `--budget`.
 
 ## Rules that must always hold
 1. A combination that slips the belt, overspeeds the engine or can't climb the ramp with a passenger is never recommended.
@@ -48,7 +48,7 @@ None.
 - A weight is free if a fill takes no more of it than are fitted. Otherwise one set is bought, at the lowest price at which it's in stock.
 - Of fills with the same total weight, `swap` counts one: the fitted one, else the cheapest, then the one with the fewest weights, then the closest, and then the one whose heaviest roller is lightest.
 - Cost is the parts bought, plus labor once, or 0 for keeping everything. Total adds the fuel for `km` at the printed L/100 km, rounded up to whole money.
-- A budget limits Cost, and not Total. A Cost that equals it is within it. Without `--budget` there's no limit, even on a Cost above 100,000,000. If the cheapest swap costs more than that, its Cost is still named, and it's listed only without `--budget`.
+- A budget limits Cost, and not Total. A Cost that equals it is within it. Without `--budget` there's no limit, even on a Cost above 100,000,000.
 - Pays back is the first whole km at which the fuel saved, by the printed figures and before any rounding of money, covers Cost. So a swap that costs nothing and saves fuel pays back at 0 km. It's `never` if no fuel is saved, and `-` for keeping everything, or if what's fitted has no fuel figure.
 - On equal Total, keeping everything comes first, then the lower Cost, and then `rank`'s order, with the fitted spring before the stocked ones.
 - Without `fitted` in the file, `show` needs both `--rollers` and `--spring`.

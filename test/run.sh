@@ -40,6 +40,11 @@ expect_line out '^Advice: swap to #1, which saves 74,700,000,000 over 1,000,000 
 expect_exit 0 swap dear.json --budget 100000000
 expect_line out "^Advice: keep what's fitted\.$"
 
+# If what's fitted is rejected, that cost is still named.
+sed 's/"rollers": \[13\]/"rollers": [18]/' dear.json > dear_rejected.json
+expect_exit 1 swap dear_rejected.json --budget 100000000
+expect_line out 'The cheapest swap that passes costs 200,000,000\.$'
+
 expect_exit 1 show ojek.json --rollers 8 --spring 2000rpm
 expect_line out 'REJECTED: overspeeds the engine$'
 expect_exit 2 rank missing.json
