@@ -246,6 +246,27 @@ test "the rollers never lead by less than their least lead, between two marks an
   }
 }
 
+test "the least lead allows for a spike in the torque that comes between the two speeds" {
+  var scooter = samples.scooter()
+  peak = scooter.engine.curve[2]
+  spike: List<Point> = [
+    Point { ..peak, rpm: 6000, torque_nm: 9.0 },
+    Point { ..peak, rpm: 6050, torque_nm: 13.0 },
+    Point { ..peak, rpm: 6100, torque_nm: 9.0 },
+  ]
+
+  scooter.engine.curve = scooter.engine.curve[..3] + spike + scooter.engine.curve[3..]
+  drive = Drive(scooter)
+  open = List.filled_by(
+    101,
+    at => drive.state(drive.lowest(), tune(78.0), 21.5 + F64(at) / 100.0, :full),
+  )
+  expect open[0].rpm < 6000.0 and open[100].rpm > 6100.0
+
+  least = drive.least_lead(0, 1, tune(78.0), open[0], open[100], :full)
+  expect open.all(state => state.lead() >= least)
+}
+
 test "it settles in the same gear as when no stretch of the shift is passed over" (
   drawn: (Curve, u64, samples.SlipPercent?),
   thrust: Thrust?,
