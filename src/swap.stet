@@ -266,6 +266,11 @@ pub fn Advice.new(
     }
   }
 
+  // Naming a choice that's within the budget keeps the proof about the cheapest quick.
+  prove ranked.is_empty() or any choice in choices { not is_too_dear(choice.cost, budget) } by {
+    prove ranked.is_empty() or any choice in choices { identical(ranked[0], choice) }
+  }
+
   prove any trial in trials {
     identical(trial.fill, fitted.fill)
       and identical(trial.spring, fitted.spring)
