@@ -1,8 +1,5 @@
 # Notes
 
-## Open questions
-- What should `swap` say if the cheapest swap that passes costs over 100,000,000, which is the largest budget? It names that Cost all the same, though `--budget` would refuse the figure that rule 14 promises. The swap is listed only without `--budget`.
-
 ## Rules that must always hold
 1. A combination that slips the belt, overspeeds the engine or can't climb the ramp with a passenger is never recommended.
 2. No combination is rejected without a reason that's true of it.
@@ -17,7 +14,7 @@
 11. Every roller in a choice is either already fitted, and used once, or comes from a stocked set that's charged for.
 12. Nothing that `swap` advises or lists costs more than the budget, and the budget takes away only what's too dear.
 13. No verdict comes from a ramp with two points under 1 mm of travel apart, or with a gap in travel that's more than twice as long as one next to it.
-14. `swap` says `nothing passes.` only if nothing passes at any price, and any cheapest Cost that it names is the smallest budget that gets a swap.
+14. `swap` says `nothing passes.` only if nothing passes at any price, and any cheapest Cost that it names is the smallest budget that gets a swap. A cheapest swap that costs over 100,000,000, which is the largest budget, is still named, and is listed only without `--budget`.
 
 ## Other rules
 - The engine and the belt must be safe at full throttle, on each typical ride and on each cruise, up to the top speed that the mechanic states, even if it takes a downhill to get there.
