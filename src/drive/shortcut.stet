@@ -1,0 +1,73 @@
+// Finds how far the pulley is sure to shift, so that a search needn't look at the gears below that.
+part of drive
+
+// A lead that's above this is beyond any error in working out the forces.
+const sure_lead = 1.000001
+
+// Returns a gear that the pulley is sure to reach, at any speed between those of two states. It
+// strides over the marks for as long as the rollers must lead, down to strides of `finest` marks.
+// That takes about as long however many of the curve's points it passes.
+fn Drive.surely_reached(
+  self,
+  tune: Tune,
+  slower: State,
+  faster: State,
+  throttle: Throttle,
+  finest: Size = 1,
+) -> Gear {
+  last = @marks.size - 1
+  var at = 0, stride = @stride_for(slower.lead())
+  while at < last {
+    next = min(at + max(stride, finest), last)
+    lead = @least_lead(at, next, tune, slower, faster, throttle)
+    if lead > sure_lead {
+      at = next
+      stride = @stride_for(lead)
+    } else if next - at > finest {
+      stride = (next - at) / 2
+    } else {
+      break
+    }
+  }
+
+  @marks[at]
+}
+
+// Guesses how many marks a lead will last for. A bad guess only costs time.
+fn Drive.stride_for(self, lead: F64) -> Int {
+  (F64(@marks.size) * lead.ln() / 5.0).to_int_clamped(0, @marks.size)
+}
+
+// A lead that the rollers have at least, in any gear between two marks, and at any speed between
+// those of two states.
+fn Drive.least_lead(
+  self,
+  from: Size,
+  to: Size,
+  tune: Tune,
+  slower: State,
+  faster: State,
+  throttle: Throttle,
+) -> F64 {
+  (low, high) = (@marks[from], @marks[to])
+  least_rpm = slower.rpm_in(high)
+  (weakest_nm, strongest_nm) = @torques.range_nm(least_rpm, faster.rpm_in(low))
+  thrust_per_nm = @scooter.chassis.thrust_per_nm()
+  least_nm = min(weakest_nm, throttle.wanted_nm(thrust_per_nm * low.ratio()))
+  most_nm = min(strongest_nm, throttle.wanted_nm(thrust_per_nm * high.ratio()))
+
+  // In a lower gear the cam may squeeze harder, but the rollers gain more, by the ratio's square.
+  // So the high gear is the worst, and what's left to vary is the pull for each newton of squeeze.
+  clamp_n = tune.spring_n(high) + @cam_n_per_nm * most_nm * high.ratio()
+  least_pull_n = clamp_n * @pull_per_clamp(tune, least_nm, high, low)
+  most_pull_n = clamp_n * @pull_per_clamp(tune, most_nm, low, high)
+  roller_n = @least_pushes.range(from, to).0 * tune.roller_grams * least_rpm.powi(2)
+  roller_n / @belt.most_push_n(high, clamp_n, least_pull_n, most_pull_n)
+}
+
+// It rises with the torque. A higher gear lowers it through the spring, and raises it through the
+// cam, so a bound takes each of those from its own gear.
+fn Drive.pull_per_clamp(self, tune: Tune, torque_nm: F64, for_spring: Gear, for_cam: Gear) -> F64 {
+  spring_n_mm = tune.spring_n(for_spring) * for_spring.front_radius_mm
+  1000.0 * torque_nm / (spring_n_mm + @cam_n_per_nm * torque_nm * for_cam.rear_radius_mm)
+}
