@@ -56,6 +56,9 @@ pub data State {
 }
 
 fn State.is_shifting_up(self) -> Bool { @roller_force_n > @grip.front_force_n }
+
+// The rollers' lead is their push on the front pulley, divided by the belt's push back. Above 1
+// they close it and shift up, so it can only stick in a gear where the lead is 1 or less.
 fn State.lead(self) -> F64 { @roller_force_n / @grip.front_force_n }
 
 // The engine's speed in another gear, at the same road speed.
@@ -67,11 +70,10 @@ pub type Drive {
   ramp: Ramp,
   belt: Belt,
   cam_n_per_nm: F64,
-  gears: List<Gear>,  // From the lowest to the highest.
   sharp_rpms: List<F64>,
   torques: Torques,
-  marks: List<Gear>,    // At equal steps of the travel, which are finer for a finer curve.
-  least_pushes: Spans,  // Of 1 g of rollers at 1 rpm, from each mark to the next.
+  search_gears: List<Gear>,  // The ones that the search tries, from the lowest to the highest.
+  shortcut: Shortcut,
 }
 
 pub fn Drive.new(scooter: Scooter) -> Drive {
@@ -80,20 +82,16 @@ pub fn Drive.new(scooter: Scooter) -> Drive {
   ramp = Ramp(scooter.variator.ramp_shape)
   max_travel_mm = min(scooter.pulleys.max_travel_mm(), ramp.max_travel_mm())
   cam = scooter.torque_cam
-  marks_mm = equal_steps(max_travel_mm, max(search_steps, scooter.engine.curve.size / 2))
   Drive {
     scooter,
     ramp,
     belt: Belt(scooter.pulleys, scooter.belt_friction),
     // Half of the torque passes through the sliding face, and so through the cam.
     cam_n_per_nm: 0.5 / (cam.radius_mm / 1000.0 * cam.degrees.to_radians().tan()),
-    gears: searched_travels(ramp, max_travel_mm).map(travel_mm => scooter.pulleys.gear(travel_mm)),
     sharp_rpms: scooter.engine.sharp_rpms(),
     torques: Torques(scooter.engine),
-    marks: marks_mm.map(travel_mm => scooter.pulleys.gear(travel_mm)),
-    least_pushes: Spans(List.filled_by(marks_mm.size - 1, at => {
-      ramp.least_force_n(marks_mm[at], marks_mm[at + 1], 1.0, 1.0)
-    })),
+    search_gears: search_gears(scooter.pulleys, ramp, max_travel_mm),
+    shortcut: Shortcut(scooter, ramp, max_travel_mm),
   }
 }
 
@@ -101,8 +99,8 @@ fn equal_steps(max_travel_mm: F64, count: Size) -> List<F64> {
   List.filled_by(count + 1, step => max_travel_mm * F64(step) / F64(count))
 }
 
-pub fn Drive.lowest(self) -> Gear { @gears[0] }
-pub fn Drive.highest(self) -> Gear { @gears[@gears.size - 1] }
+pub fn Drive.lowest(self) -> Gear { @search_gears[0] }
+pub fn Drive.highest(self) -> Gear { @search_gears[@search_gears.size - 1] }
 
 // The forces with the pulleys held in this gear, whether or not they balance.
 fn Drive.state(self, gear: Gear, tune: Tune, kmh: F64, throttle: Throttle) -> State {

@@ -231,13 +231,13 @@ test "the rollers never lead by less than their least lead, between two marks an
 ) {
   rig = drawn_rig(drawn.0, drawn.1, drawn.2)
   (drive, throttle) = (Drive(rig.scooter), throttle_for(thrust))
-  from = (drive.marks.size - 2) * start / 100
-  to = min(from + 1 + length, drive.marks.size - 1)
+  from = (drive.shortcut.marks.size - 2) * start / 100
+  to = min(from + 1 + length, drive.shortcut.marks.size - 1)
   speeds = List.filled_by(3, halves => F64(kmh) + F64(halves * faster_by) / 200.0)
   open = speeds.map(each => drive.state(drive.lowest(), rig.tune, each, throttle))
   least = drive.least_lead(from, to, rig.tune, open[0], open[2], throttle)
 
-  (from_mm, to_mm) = (drive.marks[from].travel_mm, drive.marks[to].travel_mm)
+  (from_mm, to_mm) = (drive.shortcut.marks[from].travel_mm, drive.shortcut.marks[to].travel_mm)
   for step in 0..=100 {
     gear = rig.scooter.pulleys.gear(from_mm + (to_mm - from_mm) * F64(step) / 100.0)
     for each in speeds {
@@ -291,7 +291,7 @@ test "a lower gear is found to hold just when trying every one of them finds it"
   states = List.filled_by(91, kmh => drive.settle(rig.tune, F64(kmh), :full))
   for kmh in 0..90 {
     (slower, faster) = (states[kmh], states[kmh + 1])
-    lower = drive.gears.filter(gear => gear.travel_mm < slower.gear.travel_mm)
+    lower = drive.search_gears.filter(gear => gear.travel_mm < slower.gear.travel_mm)
     expect drive.holds_lower(rig.tune, slower, faster)
       == lower.any(gear => drive.is_ever(:held, gear, rig.tune, slower, faster))
   }

@@ -33,10 +33,14 @@ pub fn Drive.strays(self, tune: Tune, slower: State, faster: State) -> Bool {
     or (can_fall and @holds_lower(tune, slower, faster))
 }
 
-// Whether any searched gear below the slower state's is held, at a sharp speed between the two.
+// Whether any of the search's gears below the slower state's is held, at a sharp speed between the
+// two.
 fn Drive.holds_lower(self, tune: Tune, slower: State, faster: State) -> Bool {
-  sure = @surely_reached(tune, slower, faster, :full, finest: @marks.size / search_steps)
-  @gears.any(gear => {
+  // Only the search's gears are tried, so a stride that's shorter than one of its steps would cost
+  // a bound and seldom rule out another gear.
+  marks_per_step = @shortcut.marks.size / search_steps
+  sure = @surely_reached(tune, slower, faster, :full, finest: marks_per_step)
+  @search_gears.any(gear => {
     sure.travel_mm <= gear.travel_mm < slower.gear.travel_mm
       and @is_ever(:held, gear, tune, slower, faster)
   })

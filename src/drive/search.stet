@@ -7,10 +7,10 @@ const search_steps = 32
 const tolerance = 1e-6
 
 // Equal steps alone could pass over a weak spot on the ramp, where the pulley sticks.
-fn searched_travels(ramp: Ramp, max_travel_mm: F64) -> List<F64> {
+fn search_gears(pulleys: Pulleys, ramp: Ramp, max_travel_mm: F64) -> List<Gear> {
   steps = equal_steps(max_travel_mm, search_steps)
   corners = ramp.corners_mm().filter(travel_mm => travel_mm < max_travel_mm)
-  (steps + corners).sorted_by(travel_mm => travel_mm)
+  (steps + corners).sorted_by(travel_mm => travel_mm).map(travel_mm => pulleys.gear(travel_mm))
 }
 
 // Returns where the transmission settles. If the forces balance in several gears, that's the
@@ -23,10 +23,10 @@ pub fn Drive.settle(self, tune: Tune, kmh: F64, throttle: Throttle) -> State {
 
 // Finds the first balance, given a gear up to which the rollers are known to leave every one.
 fn Drive.shift_past(self, sure: Gear, tune: Tune, kmh: F64, throttle: Throttle) -> State {
-  next = @gears.partition_point(gear => gear.travel_mm <= sure.travel_mm)
-  var low = @state(@gears[next - 1], tune, kmh, throttle)
+  next = @search_gears.partition_point(gear => gear.travel_mm <= sure.travel_mm)
+  var low = @state(@search_gears[next - 1], tune, kmh, throttle)
   sure_rpm = low.rpm_in(sure)
-  for gear in @gears[next..] {
+  for gear in @search_gears[next..] {
     high = @state(gear, tune, kmh, throttle)
 
     // The pulley can also stick within a step, where the engine's torque turns or changes fast.
