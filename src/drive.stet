@@ -32,8 +32,6 @@ pub data Scooter {
 // The parts that a mechanic swaps. The preload is the spring's push with the rear pulley shut.
 pub data Tune { roller_grams: F64, preload_n: Newtons, rate_n_per_mm: SpringRate }
 
-fn Tune.spring_n(self, gear: Gear) -> F64 { @preload_n + @rate_n_per_mm * gear.rear_travel_mm }
-
 pub type Throttle = full | for_thrust(newtons: F64)
 
 fn Throttle.wanted_nm(self, thrust_per_nm: F64) -> F64 {
@@ -117,7 +115,7 @@ fn Drive.state(self, gear: Gear, tune: Tune, kmh: F64, throttle: Throttle) -> St
   full_nm = engine.full_torque_nm(rpm)
   wanted_nm = throttle.wanted_nm(thrust_per_nm)
   torque_nm = min(wanted_nm, full_nm)
-  clamp_n = tune.spring_n(gear) + @cam_n_per_nm * torque_nm * gear.ratio()
+  clamp_n = @clamp_n(tune, torque_nm, gear, cam_gear: gear)
   State {
     gear,
     rpm,
@@ -126,8 +124,19 @@ fn Drive.state(self, gear: Gear, tune: Tune, kmh: F64, throttle: Throttle) -> St
     is_clutch_slipping: driven_rpm < biting_rpm,
     thrust_n: torque_nm * thrust_per_nm,
     roller_force_n: @ramp.force_n(gear.travel_mm, tune.roller_grams, rpm),
-    grip: @belt.grip(gear, clamp_n, torque_nm / (gear.front_radius_mm / 1000.0)),
+    grip: @belt.grip(gear, clamp_n, pull_n(torque_nm, gear)),
   }
+}
+
+// The difference between the tensions of the belt's two runs.
+fn pull_n(torque_nm: F64, gear: Gear) -> F64 { torque_nm / (gear.front_radius_mm / 1000.0) }
+
+// The rear pulley's squeeze on the belt, from its spring and its cam. The cam goes by the belt's
+// pull times its radius there. That radius is `cam_gear`'s, so that a bound over several gears can
+// take it from the worst of them.
+fn Drive.clamp_n(self, tune: Tune, torque_nm: F64, gear: Gear, cam_gear: Gear) -> F64 {
+  spring_n = tune.preload_n + tune.rate_n_per_mm * gear.rear_travel_mm
+  spring_n + @cam_n_per_nm * torque_nm * (cam_gear.rear_radius_mm / gear.front_radius_mm)
 }
 
 // The engine's sharp speeds that lie strictly between these two.

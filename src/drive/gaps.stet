@@ -13,11 +13,10 @@ pub fn Drive.extremes(self, tune: Tune, slower: State, faster: State) -> Extreme
   (least_nm, most_nm) = @torques.range_nm(least_rpm, most_rpm)
 
   // More torque always uses more of the grip, since only the cam's part of the squeeze grows too.
-  cam_n = @cam_n_per_nm * most_nm * high.rear_radius_mm / low.front_radius_mm
-  pull_n = most_nm / (low.front_radius_mm / 1000.0)
+  clamp_n = @clamp_n(tune, most_nm, low, cam_gear: high)
   Extremes {
     most_rpm,
-    most_grip_used: pull_n / @belt.max_pull_n(low, tune.spring_n(low) + cam_n),
+    most_grip_used: pull_n(most_nm, low) / @belt.max_pull_n(low, clamp_n),
     least_thrust_n: least_nm * @scooter.chassis.thrust_per_nm() * high.ratio(),
   }
 }

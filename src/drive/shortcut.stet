@@ -81,16 +81,15 @@ fn Drive.least_lead(
 
   // In a lower gear the cam may squeeze harder, but the rollers gain more, by the ratio's square.
   // So the high gear is the worst, and what's left to vary is the pull for each newton of squeeze.
-  clamp_n = tune.spring_n(high) + @cam_n_per_nm * most_nm * high.ratio()
-  least_pull_n = clamp_n * @pull_per_clamp(tune, least_nm, high, low)
-  most_pull_n = clamp_n * @pull_per_clamp(tune, most_nm, low, high)
+  clamp_n = @clamp_n(tune, most_nm, high, cam_gear: high)
+  least_pull_n = clamp_n * @pull_per_clamp(tune, least_nm, high, cam_gear: low)
+  most_pull_n = clamp_n * @pull_per_clamp(tune, most_nm, low, cam_gear: high)
   roller_n = @shortcut.least_pushes.range(from, to).0 * tune.roller_grams * least_rpm.powi(2)
   roller_n / @belt.most_push_n(high, clamp_n, least_pull_n, most_pull_n)
 }
 
 // It rises with the torque. A higher gear lowers it through the spring, and raises it through the
 // cam, so a bound takes each of those from its own gear.
-fn Drive.pull_per_clamp(self, tune: Tune, torque_nm: F64, for_spring: Gear, for_cam: Gear) -> F64 {
-  spring_n_mm = tune.spring_n(for_spring) * for_spring.front_radius_mm
-  1000.0 * torque_nm / (spring_n_mm + @cam_n_per_nm * torque_nm * for_cam.rear_radius_mm)
+fn Drive.pull_per_clamp(self, tune: Tune, torque_nm: F64, gear: Gear, cam_gear: Gear) -> F64 {
+  pull_n(torque_nm, gear) / @clamp_n(tune, torque_nm, gear, cam_gear)
 }
