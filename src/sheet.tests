@@ -1,7 +1,8 @@
+import ./drafts
+
 // The complaint about the example, once one piece of it is changed.
 fn complaint(before: Str, after: Str) -> Text {
-  expect example.contains(before)
-  _ = parse(example.replace(before, after)) catch e { return e.message }
+  _ = parse(drafts.replaced(example, before, after)) catch e { return e.message }
   "none"
 }
 
@@ -54,7 +55,7 @@ test "figures that contradict each other are refused" {
 }
 
 test "prices, fitted parts and costs are read, and the fitted rollers needn't be in stock" {
-  sheet = parse(example.replace("[13]", "[14, 12.5]"))
+  sheet = drafts.example().fitting("14, 12.5").load()
   expect sheet.stock.rollers[0].price == 55_000 and sheet.stock.rollers[3].price is none
   expect sheet.stock.springs[3].price == 120_000
   expect sheet.costs == Costs { fuel_per_l: 10_000, labor: 35_000, km: 20_000 }
@@ -95,6 +96,6 @@ test "a stocked spring may be called fitted only if nothing is" {
   expect complaint(`"1500rpm"`, `"fitted"`)
     == "stock.springs[2].name: can't be fitted, which names the fitted spring"
 
-  unfitted = example.replace(`"fitted":`, "//").replace(`"1500rpm"`, `"fitted"`)
-  expect parse(unfitted).stock.springs[2].name == "fitted"
+  unfitted = drafts.example().without("fitted").set("stock.springs[2].name", `"fitted"`)
+  expect unfitted.load().stock.springs[2].name == "fitted"
 }
