@@ -42,6 +42,12 @@ pub fn mixed() -> Draft {
     .up_to(60)
 }
 
+// The example, with only two weights and two springs for sale.
+pub fn small_shop() -> Draft {
+  shelves = `[{"grams": 12, "sets": 1, "price": 60000}, {"grams": 15, "sets": 1, "price": 60000}]`
+  example().set("stock.rollers", shelves).keeping_springs(["standard", "1500rpm"])
+}
+
 // Reads it as the program does.
 pub fn Draft.load(self) -> Sheet { sheet.parse(@text) }
 
@@ -96,6 +102,13 @@ pub fn Draft.add<T: Shown>(self, path: Str, value: T) -> Draft {
   var tree = @tree()
   expect has(tree, path.cut_last('.').0) and not has(tree, path)
   expect tree.put_at(steps(path), parse("{value}"))
+  Draft { text: tree.json() }
+}
+
+// Adds an item to the end of a list.
+pub fn Draft.push(self, path: Str, item: Str) -> Draft {
+  var tree = @tree()
+  expect has(tree, path) and tree.push_at(steps(path), parse(item))
   Draft { text: tree.json() }
 }
 

@@ -1,6 +1,6 @@
 // What `rollers swap --budget` takes, and what it changes.
 import server/scenarios { CommandResult, run_command }
-import ../drafts { example, replaced }
+import ../drafts { example, replaced, small_shop }
 import ../main { refused, rewrite_sheet, with_sheet }
 
 const budget_exact: Str = embed "../../test/expected/budget_exact.txt"
@@ -50,6 +50,20 @@ test "if only the budget is short, swap names the cheapest cost, whatever its to
 
     expect run_command("swap ojek.json --budget 110000").exit_code == 0
     expect run_command("swap ojek.json").stdout.lines()[4].words().get(2) != "110,000"
+  })
+}
+
+test "a cheapest swap that's above the largest budget is named, and is listed only without a budget"
+    with scenarios {
+  with_sheet(small_shop().fitting("18").set("costs.labor", 100_000_000), () => {
+    expect run_command("swap ojek.json --budget 100000000") == CommandResult {
+      exit_code: 1,
+      stdout: "Fitted: 6 x 18 g, 1.995 L/100 km, REJECTED: can't climb the ramp\n"
+        + "Budget: 100,000,000\n"
+        + "Advice: nothing passes within the budget. The cheapest swap that passes costs 100,060,000.\n",
+    }
+
+    expect run_command("swap ojek.json").stdout.contains("  100,060,000  ")
   })
 }
 

@@ -1,6 +1,6 @@
 // The mistakes in a file that stop every command.
 import server/scenarios { CommandResult, run_command }
-import ../drafts { Draft, example }
+import ../drafts { Draft, bare, example }
 import ../main { refused, with_sheet }
 
 const spaced_show: Str = embed "../../test/expected/spaced_show.txt"
@@ -19,6 +19,13 @@ test "a missing or mistaken file is reported" with scenarios {
       == refused("nowhere: no such file or folder")
     expect run_command("show ojek.json --rollers 12 --spring soft")
       == refused("ojek.json: scooter: is needed")
+  })
+}
+
+test "a misspelled name is refused, so that a passenger isn't left behind" with scenarios {
+  with_sheet(bare().without("duty.rides[1].load_kg").add("duty.rides[1].laod_kg", 65), () => {
+    expect run_command("rank ojek.json")
+      == refused("ojek.json: duty.rides[1].laod_kg: isn't allowed here. Did you mean load_kg?")
   })
 }
 

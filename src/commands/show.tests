@@ -1,12 +1,14 @@
 // What `rollers show` prints, and which parts it takes.
 import server/scenarios { CommandResult, run_command }
-import ../drafts { example, glazed, mixed, replaced }
+import ../drafts { bare, example, glazed, mixed, replaced }
 import ../main { refused, with_sheet }
 import ../ranking { Ranking }
 
 const expected_show: Str = embed "../../test/expected/show.txt"
 const cruise_show: Str = embed "../../test/expected/cruise_show.txt"
 const fitted_show: Str = embed "../../test/expected/fitted_show.txt"
+const four_weights_show: Str = embed "../../test/expected/four_weights_show.txt"
+const behind_show: Str = embed "../../test/expected/behind_show.txt"
 
 test "show prints a combination's verdict, speeds and rides" with scenarios {
   with_sheet(example(), () => {
@@ -23,6 +25,31 @@ test "show says why a combination is rejected, and exits with 1" with scenarios 
     expect shown.stdout.contains("Fuel       no figure\n")
     expect shown.stdout.lines()
       .any(line => line.starts_with("flyover") and line.ends_with("can't keep up"))
+  })
+}
+
+test "a ride that can't be kept up is reason enough, and the other rides keep their figures"
+    with scenarios {
+  steep = bare()
+    .stocking([12], ["standard"])
+    .set("duty.rides[3].speed_kmh", 60)
+    .set("duty.rides[3].grade_percent", 12)
+
+  with_sheet(steep, () => {
+    expect run_command("show ojek.json --rollers 12 --spring standard --step 45")
+      == CommandResult { exit_code: 1, stdout: behind_show }
+  })
+}
+
+test "show takes four weights in eight slots, and a descent burns the no-load flow" with scenarios {
+  hilly = bare()
+    .stocking([5, 9, 14, 18.5], ["standard"])
+    .set("scooter.variator.slots", 8)
+    .push("duty.rides", `{"name": "downhill", "share": 5, "speed_kmh": 45, "grade_percent": -10}`)
+
+  with_sheet(hilly, () => {
+    expect run_command("show ojek.json --rollers 5,14,9,18.5 --spring standard --step 40")
+      == CommandResult { stdout: four_weights_show }
   })
 }
 
@@ -98,6 +125,16 @@ test "show refuses what can't be fitted from stock" with scenarios {
       == refused("--rollers takes weights from 0.1 to 1000 g, such as 12 or 12,13.5")
     expect run_command("show ojek.json --spring red --rollers 12")
       == refused("no spring is named red; the stock has soft, standard, 1500rpm, 2000rpm")
+  })
+}
+
+test "of rollers that are both uneven and out of stock, the first slot at fault gives the reason"
+    with scenarios {
+  with_sheet(bare().stocking([12, 15], ["standard"]), () => {
+    expect run_command("show ojek.json --spring standard --rollers {each("12,12,15", "12,12,14")}")
+      == refused("each weight must be spaced evenly around the pulley, and be there at least twice")
+    expect run_command("show ojek.json --spring standard --rollers {each("14,12,12", "14,14,12")}")
+      == refused("no set of 14 g rollers is in stock")
   })
 }
 

@@ -1,6 +1,6 @@
 // What `rollers swap` advises with no budget.
 import server/scenarios { CommandResult, run_command }
-import ../drafts { example, mixed }
+import ../drafts { example, mixed, small_shop }
 import ../main { refused, with_sheet }
 
 const expected_rank: Str = embed "../../test/expected/rank.txt"
@@ -8,6 +8,7 @@ const swap_saves: Str = embed "../../test/expected/swap_saves.txt"
 const swap_keep: Str = embed "../../test/expected/swap_keep.txt"
 const swap_rejected: Str = embed "../../test/expected/swap_rejected.txt"
 const swap_mixed: Str = embed "../../test/expected/swap_mixed.txt"
+const swap_no_fuel: Str = embed "../../test/expected/swap_no_fuel.txt"
 
 test "swap advises the lowest total, and says what it saves, however few are listed"
     with scenarios {
@@ -54,6 +55,13 @@ test "nothing pays back if what's fitted has no fuel figure" with scenarios {
     lines = run_command("swap ojek.json").stdout.lines()
     expect lines[1] == "Advice: swap to #1, since what's fitted is rejected."
     expect lines.size == 4 + 10 and lines[4..].all(line => line.words().get(3) == "-")
+  })
+}
+
+test "if neither fitted part will do, each choice pays for a spring and for every set in its mix"
+    with scenarios {
+  with_sheet(small_shop().fitting("60", 130, 4), () => {
+    expect run_command("swap ojek.json --top 3") == CommandResult { stdout: swap_no_fuel }
   })
 }
 
