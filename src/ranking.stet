@@ -3,6 +3,7 @@ import parallel
 import ./drive { Drive, Newtons, SpringRate, Tune }
 import ./duty { Duty, Kmh, Name }
 import ./fuel { Fuel }
+import ./mixes
 import ./money { Money }
 import ./reach
 import ./rollers { Fill, Shelf }
@@ -152,7 +153,7 @@ pub fn Ranking.new(drive: Drive, duty: Duty, stock: Stock) -> Ranking {
 
   // Every stocked combination is tried, and one that has no fault is never left out.
   claim every spring in stock.springs {
-    every fill in rollers.stocked_fills(drive.scooter.variator.slots, stock.rollers) {
+    every fill in mixes.stocked_fills(drive.scooter.variator.slots, stock.rollers) {
       any trial in result.trials {
         identical(trial.fill, fill) and identical(trial.spring, spring)
       }
@@ -160,7 +161,7 @@ pub fn Ranking.new(drive: Drive, duty: Duty, stock: Stock) -> Ranking {
   }
 
   claim every spring in stock.springs {
-    every fill in rollers.stocked_fills(drive.scooter.variator.slots, stock.rollers) {
+    every fill in mixes.stocked_fills(drive.scooter.variator.slots, stock.rollers) {
       (any fault: Fault { verdict.is_true_of(fault, drive, duty, tune(fill, spring)) })
         or any trial in result.ranked {
           identical(trial.fill, fill) and identical(trial.spring, spring)
@@ -168,7 +169,7 @@ pub fn Ranking.new(drive: Drive, duty: Duty, stock: Stock) -> Ranking {
     }
   }
 
-  fills = rollers.stocked_fills(drive.scooter.variator.slots, stock.rollers)
+  fills = mixes.stocked_fills(drive.scooter.variator.slots, stock.rollers)
   trials = try_each(drive, duty, fills, stock.springs)
 
   // A trial's first fault is the one that's true of it. Naming it keeps the proof quick.

@@ -2,6 +2,7 @@
 import ./drive { Drive }
 import ./duty { Duty }
 import ./fuel
+import ./mixes
 import ./money { Costs, Money }
 import ./ranking { Fitted, Spring, Stock, Trial }
 import ./rollers { Fill, Grams }
@@ -158,7 +159,7 @@ pub fn Advice.new(
   // the first.
   spec others = stock.springs.filter(spring => not has_same_figures(spring, fitted.spring))
   claim every spring in [fitted.spring] + others {
-    every fill in rollers.cheapest_fills(
+    every fill in mixes.cheapest_fills(
       slot_count,
       Supply(stock.rollers, fitted.fill.slots),
       fitted.fill,
@@ -188,7 +189,7 @@ pub fn Advice.new(
   }
 
   claim every spring in [fitted.spring] + others {
-    every fill in rollers.cheapest_fills(
+    every fill in mixes.cheapest_fills(
       slot_count,
       Supply(stock.rollers, fitted.fill.slots),
       fitted.fill,
@@ -215,7 +216,7 @@ pub fn Advice.new(
   }
 
   supply = Supply(stock.rollers, fitted.fill.slots)
-  fills = rollers.cheapest_fills(drive.scooter.variator.slots, supply, fitted.fill)
+  fills = mixes.cheapest_fills(drive.scooter.variator.slots, supply, fitted.fill)
   springs = [fitted.spring] + stock.springs.filter(spring => differs(spring, fitted.spring))
   trials = ranking.try_each(drive, duty, fills, springs)
   as_fitted = Trial(drive, duty, fitted.fill, fitted.spring)
