@@ -95,12 +95,7 @@ fn parse_pattern(text: Str) -> List<Grams> {
 // Finds the rollers and the spring that the options name. Each defaults to what's fitted.
 fn parts(loaded: Sheet, options: Show) -> (Fill, Spring) {
   claim if succeeds {
-    rollers.is_at_hand(
-      result.0.slots,
-      loaded.drive.scooter.variator.slots,
-      loaded.stock.rollers,
-      loaded.fitted_rollers(),
-    )
+    loaded.supply().is_at_hand(result.0.slots, loaded.drive.scooter.variator.slots)
   }
 
   claim if succeeds {
@@ -115,15 +110,10 @@ fn parts(loaded: Sheet, options: Show) -> (Fill, Spring) {
   }
 
   slots = loaded.drive.scooter.variator.slots
-  fitted_rollers = loaded.fitted_rollers()
-  pattern = if options.rollers is some(text) {
-    parse_pattern(text)
-  } else {
-    loaded.fitted_rollers()
-  }
-
-  fill = Fill.repeating(pattern, slots, loaded.stock.rollers, fitted_rollers) catch refusal {
-    fail Mistake { message: report.refusal(refusal, pattern, slots, fitted_rollers) }
+  supply = loaded.supply()
+  pattern = if options.rollers is some(text) { parse_pattern(text) } else { copy supply.fitted }
+  fill = supply.fill(rollers.repeat(pattern, slots), slots) catch refusal {
+    fail Mistake { message: report.refusal(refusal, pattern, slots, supply.fitted) }
   }
 
   name = options.spring else sheet.fitted_name

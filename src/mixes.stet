@@ -1,6 +1,6 @@
 // Searches the mixes of up to three weights, for the best fill of each total weight.
-import ./rollers { Fill, Grams, Shelf, is_at_hand, is_from_stock, is_stocked, repeated, weigh }
-import ./supply { Supply }
+import ./rollers { Fill, Grams, repeated, weigh }
+import ./supply { Shelf, Supply, is_from_stock, is_stocked }
 import ./variator { SlotCount }
 
 // It goes around the pulley at least twice, and is one weight alone, halves, thirds, or a half and
@@ -53,9 +53,7 @@ pub fn cheapest_fills(slot_count: SlotCount, supply: Supply, fitted: Fill) -> Li
   require fitted.slots.size == slot_count, supply.fitted == fitted.slots
 
   claim result.has(fitted)
-  claim every fill in result {
-    is_at_hand(fill.slots, slot_count, supply.stock, fitted.slots)
-  }
+  claim every fill in result { supply.is_at_hand(fill.slots, slot_count) }
 
   claim every pattern: List<Grams> { is_matched(pattern, result, slot_count, supply) }
 
@@ -66,9 +64,7 @@ pub fn cheapest_fills(slot_count: SlotCount, supply: Supply, fitted: Fill) -> Li
 }
 
 fn simplest_fills(slot_count: SlotCount, supply: Supply) -> List<Fill> {
-  claim every fill in result {
-    is_at_hand(fill.slots, slot_count, supply.stock, supply.fitted)
-  }
+  claim every fill in result { supply.is_at_hand(fill.slots, slot_count) }
 
   claim every pattern: List<Grams> { is_matched(pattern, result, slot_count, supply) }
 
@@ -118,11 +114,11 @@ inline fn Simplest.offer(edit self, sets: Int, pattern: [Grams]) {
 fn Simplest.fill(self, total: Int) -> Fill {
   require @by_total.has(total)
 
-  claim is_at_hand(result.slots, @slot_count, @supply.stock, @supply.fitted)
+  claim @supply.is_at_hand(result.slots, @slot_count)
   claim weigh(result.slots) == total and @supply.bill(result.slots, 1) == @by_total[total].0.0
 
   pattern = @by_total[total].1
-  fill = Fill.repeating(pattern, @slot_count, @supply.stock, @supply.fitted) catch _ {
+  fill = @supply.fill(rollers.repeat(pattern, @slot_count), @slot_count) catch _ {
     panic("each pattern is even and at hand")
   }
 

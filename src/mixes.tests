@@ -1,5 +1,7 @@
 import ./money { Money }
-import ./rollers { arrangements, has_equal_gaps, shelves }
+import ./rollers { arrangements, has_equal_gaps }
+
+fn shelves(weights: [Grams]) -> List<Shelf> { weights.map(grams => Shelf { grams, sets: 1 }) }
 
 type SmallWeight = Int where 8 <= it <= 14
 type FewSets = Int where 0 <= it <= 2
@@ -114,7 +116,7 @@ test "each total gets the cheapest fill that any even arrangement has, and then 
   weights = Set.of(stock.map(shelf => shelf.grams) + [a, b, c, d]).keys()
   even = even_arrangements(List.filled(slot_count, none), weights)
   for pattern in patterns {
-    fitted = Fill.fitted(pattern, slot_count) catch _ { continue }
+    fitted = Fill.repeating(pattern, slot_count) catch _ { continue }
     var least = Map<Int, (Int, (Int, Int))>()
     for slots in even {
       effort = (price_of(slots, stock, fitted.slots) else continue, effort_of(slots))
@@ -141,12 +143,12 @@ fn fills_for(fitted: Fill, prices: [(Grams, Money)]) -> List<Fill> {
 
 test "a mix is chosen over a plain set of the same weight only if it's cheaper" {
   price = each(20, 21)
-  fills = fills_for(Fill.fitted([50], 4), [(10, 10), (11, price), (12, 10)])
+  fills = fills_for(Fill.repeating([50], 4), [(10, 10), (11, price), (12, 10)])
   expect fills[2].weights() == if price == 20 { [11] } else { [10, 12] }
 }
 
 test "four fitted weights are kept as they are, though a free set has the same total" {
-  fitted = Fill.fitted([10, 11, 13, 14], 8)
+  fitted = Fill.repeating([10, 11, 13, 14], 8)
   fills = fills_for(fitted, [(12, 0)])
   expect fills.filter(fill => fill.total_grams() == 96) == [fitted]
 
@@ -155,6 +157,6 @@ test "four fitted weights are kept as they are, though a free set has the same t
 }
 
 test "of two mixes that tie in every other way, the one with the lighter heaviest roller counts" {
-  fills = fills_for(Fill.fitted([50], 9), [(8, 5), (9, 5), (10, 5), (12, 5), (13, 5), (14, 5)])
+  fills = fills_for(Fill.repeating([50], 9), [(8, 5), (9, 5), (10, 5), (12, 5), (13, 5), (14, 5)])
   expect fills.filter(fill => fill.total_grams() == 99).map(fill => fill.weights()) == [[8, 12, 13]]
 }

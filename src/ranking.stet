@@ -6,7 +6,8 @@ import ./fuel { Fuel }
 import ./mixes
 import ./money { Money }
 import ./reach
-import ./rollers { Fill, Shelf }
+import ./rollers { Fill }
+import ./supply { Shelf }
 import ./verdict { Fault, Verdict }
 
 // The preload is the spring's push as fitted, with the rear pulley shut.
@@ -119,7 +120,7 @@ pub data Ranking { trials: List<Trial>, ranked: List<Trial> }
 pub fn Ranking.new(drive: Drive, duty: Duty, stock: Stock) -> Ranking {
   // What's recommended came from stock, and wouldn't harm the rider.
   claim every trial in result.ranked {
-    rollers.is_from_stock(trial.fill.slots, drive.scooter.variator.slots, stock.rollers)
+    supply.is_from_stock(trial.fill.slots, drive.scooter.variator.slots, stock.rollers)
   }
 
   claim every trial in result.ranked {

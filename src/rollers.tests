@@ -1,7 +1,5 @@
 import math { tau }
 
-pub fn shelves(weights: [Grams]) -> List<Shelf> { weights.map(grams => Shelf { grams, sets: 1 }) }
-
 // Every way to put one of these weights in each slot.
 pub fn arrangements(weights: [Grams], slot_count: Int) -> List<List<Grams>> {
   if slot_count == 0 { return [[]] }
@@ -26,7 +24,7 @@ test "a fill is accepted just when its gaps are equal, and then it can't shake t
   weights: List<Grams> = [9, 10.5, 13]
   slot_count = each(2..=9)
   for slots in arrangements(weights, slot_count) {
-    fill = Fill(slots, slot_count, shelves(weights)) catch :uneven {
+    fill = Fill(slots, slot_count) catch :uneven {
       expect not has_equal_gaps(slots)
       continue
     }
@@ -43,18 +41,15 @@ test "a fill is accepted just when its gaps are equal, and then it can't shake t
 }
 
 test "a pattern repeats around the pulley" {
-  fill = Fill.repeating([14, 12.5], 6, shelves([12.5, 14]))
+  fill = Fill.repeating([14, 12.5], 6)
   expect fill.slots == [14, 12.5, 14, 12.5, 14, 12.5]
   expect fill.total_grams() == 79.5
   expect fill.weights() == [12.5, 14]
 }
 
-test "a pattern is refused if it leaves slots over, is uneven or isn't on the shelf" {
-  stock = shelves([12, 14]) + [Shelf { grams: 15, sets: 0 }]
-  expect Fill.repeating([], 6, stock) fails :not_full
-  expect Fill.repeating([12, 14, 12, 14], 6, stock) fails :not_full
-  expect Fill.repeating([12, 12, 14], 6, stock) fails :uneven
-  expect Fill.repeating([12, 12, 12, 14, 14, 14], 6, stock) fails :uneven
-  expect Fill.repeating([12, 13], 6, stock) fails :out_of_stock(13)
-  expect Fill.repeating([15], 6, stock) fails :out_of_stock(15)
+test "a pattern is refused if it leaves slots over or is uneven" {
+  expect Fill.repeating([], 6) fails :not_full
+  expect Fill.repeating([12, 14, 12, 14], 6) fails :not_full
+  expect Fill.repeating([12, 12, 14], 6) fails :uneven
+  expect Fill.repeating([12, 12, 12, 14, 14, 14], 6) fails :uneven
 }

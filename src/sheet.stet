@@ -6,6 +6,7 @@ import ./money { Costs }
 import ./ranking { Fitted, Spring, Stock }
 import ./report
 import ./rollers { Fill, Grams }
+import ./supply { Supply, is_stocked }
 import ./variator { SlotCount }
 
 pub const example: Str = embed "../examples/ojek.json"
@@ -30,8 +31,15 @@ pub type Sheet {
 
 pub data Invalid { message: Text }
 
-// The fitted roller in each slot. There are none if the file doesn't say what's fitted.
-pub fn Sheet.fitted_rollers(self) -> List<Grams> { @fitted?.fill.slots else [] }
+// The rollers that are in stock or fitted, for a command that needs no prices.
+pub fn Sheet.supply(self) -> Supply {
+  claim result.fitted == (@fitted?.fill.slots else [])
+  claim every grams: Grams {
+    is_stocked(grams, result.stock) == is_stocked(grams, @stock.rollers)
+  }
+
+  Supply.unpriced(@stock.rollers, @fitted?.fill.slots else [])
+}
 
 // Returns the two sections that only `swap` needs, once it has checked that the stock is priced.
 pub fn Sheet.for_swap(self) -> (Fitted, Costs) {
@@ -68,8 +76,9 @@ pub fn parse(source: [u8]) -> Sheet {
   Sheet { drive, duty: written.duty, stock: written.stock, fitted, costs: written.costs }
 }
 
+// Rollers that are already on a scooter have to be spaced evenly too, but needn't be in stock.
 fn fit(parts: WrittenParts, slots: SlotCount, stock: Stock) -> Fitted {
-  fill = Fill.fitted(parts.rollers, slots) catch refusal {
+  fill = Fill.repeating(parts.rollers, slots) catch refusal {
     fail Invalid { message: "fitted.rollers: {report.refusal(refusal, parts.rollers, slots)}" }
   }
 

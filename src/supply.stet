@@ -1,6 +1,21 @@
-// What rollers cost a rider, who may have some of them fitted already.
+// The rollers that a rider can have, from stock or because they're fitted, and what they cost.
 import ./money { Money }
-import ./rollers { Grams, Shelf }
+import ./rollers { Fill, Grams, Refusal }
+import ./variator { SlotCount }
+
+// A set has one roller of this weight for every slot.
+pub data Shelf { grams: Grams, sets: Size, price: Money? = none }
+
+pub spec fn is_stocked(grams: Grams, stock: [Shelf]) -> Bool {
+  any shelf in stock { shelf.grams == grams and shelf.sets >= 1 }
+}
+
+// No slot is empty, and there's a set on the shelf for the roller in each.
+pub spec fn is_from_stock(slots: [Grams], slot_count: Int, stock: [Shelf]) -> Bool {
+  slots.size == slot_count and every grams in slots {
+    any shelf in stock { shelf.grams == grams and shelf.sets >= 1 }
+  }
+}
 
 pub type Supply {
   pub readonly stock: List<Shelf>,
@@ -38,14 +53,12 @@ pub fn Supply.new(stock: [Shelf], fitted: [Grams]) -> Supply {
   Supply { stock, fitted, prices }
 }
 
-// The stock alone, for when prices don't matter.
-pub fn Supply.unpriced(stock: [Shelf]) -> Supply {
-  claim result.fitted.is_empty()
-  claim every grams: Grams {
-    rollers.is_stocked(grams, result.stock) == rollers.is_stocked(grams, stock)
-  }
+// For when prices don't matter, and the stock needn't have any. Every set is free.
+pub fn Supply.unpriced(stock: [Shelf], fitted: [Grams] = []) -> Supply {
+  claim result.fitted == fitted
+  claim every grams: Grams { is_stocked(grams, result.stock) == is_stocked(grams, stock) }
 
-  Supply(stock.map(shelf => Shelf { ..shelf, price: 0 }), [])
+  Supply(stock.map(shelf => Shelf { ..shelf, price: 0 }), fitted)
 }
 
 // The weights that are in stock or fitted, lightest first.
@@ -55,10 +68,42 @@ pub fn Supply.weights(self) -> List<Grams> {
   }
 
   claim every grams: Grams {
-    result.has(grams) == (rollers.is_stocked(grams, @stock) or @fitted.has(grams))
+    result.has(grams) == (is_stocked(grams, @stock) or @fitted.has(grams))
   }
 
   Set.of(@prices.keys() + @fitted).keys().sorted()
+}
+
+// No slot is empty, and each weight is either in stock or is already fitted in that number.
+pub spec fn Supply.is_at_hand(self, slots: [Grams], slot_count: Int) -> Bool {
+  slots.size == slot_count and every grams in slots {
+    slots.count(each => each == grams) <= @fitted.count(each => each == grams)
+      or is_stocked(grams, @stock)
+  }
+}
+
+// Makes a fill of these rollers, if the rider can have them all.
+pub fn Supply.fill(self, take slots: List<Grams>, slot_count: SlotCount) -> Fill {
+  claim succeeds == (@is_at_hand(old slots, slot_count) and rollers.evenly_spaced(old slots))
+  claim if succeeds { result.slots == old slots }
+
+  for at, grams in slots {
+    if @prices.has(grams) or @is_free(grams, slots.count(each => each == grams)) { continue }
+
+    // The first slot that's at fault gives the reason.
+    for earlier in 0..at {
+      if not rollers.has_even_gaps(slots, earlier) { fail Refusal.uneven }
+    }
+
+    fail Refusal.out_of_stock(grams)
+  }
+
+  Fill(slots, slot_count)
+}
+
+// A weight is free if a fill takes no more of it than are fitted.
+fn Supply.is_free(self, grams: Grams, taken: Int) -> Bool {
+  taken <= @fitted.count(each => each == grams)
 }
 
 // If the pattern goes around `repeats` times, it takes more of this weight than are fitted.
@@ -69,7 +114,7 @@ pub spec fn Supply.runs_out(self, grams: Grams, pattern: [Grams], repeats: Int) 
 // There's a set in stock of each weight that runs out.
 pub spec fn Supply.can_fill(self, pattern: [Grams], repeats: Int) -> Bool {
   every grams in pattern {
-    not @runs_out(grams, pattern, repeats) or rollers.is_stocked(grams, @stock)
+    not @runs_out(grams, pattern, repeats) or is_stocked(grams, @stock)
   }
 }
 
@@ -98,10 +143,7 @@ pub fn Supply.sets_to_buy(self, pattern: [Grams], repeats: Int = 1) -> List<Gram
     weights.has(grams) or pattern.count(each => each == grams) == 0
   }
 
-  weights.retain(grams => {
-    not rollers.is_free(grams, repeats * pattern.count(each => each == grams), @fitted)
-  })
-
+  weights.retain(grams => not @is_free(grams, repeats * pattern.count(each => each == grams)))
   weights
 }
 

@@ -22,3 +22,16 @@ test "a weight is free up to the number that are fitted" {
   expect supply().price([13, 18], 3) is none
   expect supply().weights() == [10, 13, 15, 18]
 }
+
+test "a fill is refused if a weight isn't on the shelf, or if it's uneven or leaves slots over" {
+  shop = Supply.unpriced([
+    Shelf { grams: 12, sets: 1 },
+    Shelf { grams: 14, sets: 1 },
+    Shelf { grams: 15, sets: 0 },
+  ])
+  expect shop.fill(rollers.repeat([14, 12], 6), 6).slots == [14, 12, 14, 12, 14, 12]
+  expect shop.fill(rollers.repeat([12, 13], 6), 6) fails :out_of_stock(13)
+  expect shop.fill(rollers.repeat([15], 6), 6) fails :out_of_stock(15)
+  expect shop.fill(rollers.repeat([12, 12, 14], 6), 6) fails :uneven
+  expect shop.fill([12, 14, 12, 14], 6) fails :not_full
+}

@@ -132,7 +132,7 @@ pub fn Advice.new(
   }
 
   claim every choice in result.ranked {
-    rollers.is_at_hand(choice.trial.fill.slots, slot_count, stock.rollers, fitted.fill.slots)
+    Supply(stock.rollers, fitted.fill.slots).is_at_hand(choice.trial.fill.slots, slot_count)
       and (identical(choice.trial.spring, fitted.spring)
         or any spring in stock.springs { identical(choice.trial.spring, spring) })
   }

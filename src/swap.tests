@@ -1,6 +1,7 @@
 import ./drive { Tune }
-import ./rollers { Fill, Shelf }
+import ./rollers { Fill }
 import ./samples
+import ./supply { Shelf }
 import ./verdict
 
 fn spring(name: Str, preload_n: Int, price: Int?) -> Spring {
@@ -8,7 +9,7 @@ fn spring(name: Str, preload_n: Int, price: Int?) -> Spring {
 }
 
 fn fitted_with(pattern: [Grams], preload_n: Int) -> Fitted {
-  Fitted { fill: Fill.fitted(pattern, 6), spring: spring("fitted", preload_n, none) }
+  Fitted { fill: Fill.repeating(pattern, 6), spring: spring("fitted", preload_n, none) }
 }
 
 fn advise(stock: Stock, fitted: Fitted, costs: Costs, budget: Money? = none) -> Advice {
