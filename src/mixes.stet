@@ -31,7 +31,7 @@ pub spec fn is_matched(pattern: [Grams], fills: [Fill], slot_count: Int, supply:
 
 // Returns one fill for each total weight that up to three stocked weights can make, lightest first.
 // Only the total pushes on the pulley, so fills with the same total behave alike. The one that's
-// kept opens the fewest sets, and then has the closest weights.
+// kept has the fewest weights, and then the closest.
 pub fn stocked_fills(slot_count: SlotCount, stock: [Shelf]) -> List<Fill> {
   claim every fill in result { is_from_stock(fill.slots, slot_count, stock) }
 
@@ -73,27 +73,34 @@ fn simplest_fills(slot_count: SlotCount, supply: Supply) -> List<Fill> {
   fills = totals.map(total => found.fill(total))
   prove every total, kept in found.by_total {
     any fill in fills {
-      weigh(fill.slots) == total and supply.bill(fill.slots, 1) == kept.0.0
+      weigh(fill.slots) == total and supply.bill(fill.slots, 1) == kept.effort.price
     }
   }
 
   fills
 }
 
-// The simplest pattern that's been offered of each total weight.
-type Simplest {
-  slot_count: SlotCount,
-  supply: Supply,
-  by_total: Map<Int, (Effort, List<Grams>)> = Map(),
+// What it takes to fit a pattern. The least is the best, and the fields count in this order.
+data Effort {
+  price: Int,
+  weight_count: Int,
+  spread: Int,  // From the lightest roller to the heaviest, in hundredths of a gram.
 }
+
+Effort is Ordered
+
+data Kept { pattern: List<Grams>, effort: Effort }
+
+// The simplest pattern that's been offered of each total weight.
+type Simplest { slot_count: SlotCount, supply: Supply, by_total: Map<Int, Kept> = Map() }
   claim every total, kept in @by_total {
-    kept.1.size > 0
-      and total == repeated(weigh(kept.1), kept.1.size, @slot_count)
-      and kept.0.0 == @supply.bill(kept.1, @slot_count / kept.1.size)
+    kept.pattern.size > 0
+      and total == repeated(weigh(kept.pattern), kept.pattern.size, @slot_count)
+      and kept.effort.price == @supply.bill(kept.pattern, @slot_count / kept.pattern.size)
   }
 
 // It's inlined so that each call knows its pattern's size, which matters with hundreds of weights.
-inline fn Simplest.offer(edit self, sets: Int, pattern: [Grams]) {
+inline fn Simplest.offer(edit self, weight_count: Int, pattern: [Grams]) {
   require pattern.size > 0
 
   claim @improves(old self) and @covers(pattern)
@@ -102,22 +109,23 @@ inline fn Simplest.offer(edit self, sets: Int, pattern: [Grams]) {
   if repeats < 2 or @slot_count % pattern.size != 0 { return }
 
   total = pattern.sum(grams => grams.units) * repeats
-  gap = spread(pattern)
+  if_free = Effort { price: 0, weight_count, spread: spread(pattern) }
 
   // Pricing is the slow part, so it's skipped for a pattern that would lose even if it were free.
-  if @by_total.get(total) is some((least, _)) and least <= (0, sets, gap) { return }
-  effort = (@supply.price(pattern, repeats) else return, sets, gap)
-  if @by_total.get(total) is some((least, _)) and least <= effort { return }
-  @by_total[total] = (effort, copy pattern)
+  if @by_total.get(total) is some(kept) and kept.effort <= if_free { return }
+  effort = Effort { ..if_free, price: @supply.price(pattern, repeats) else return }
+  if @by_total.get(total) is some(kept) and kept.effort <= effort { return }
+  @by_total[total] = Kept { pattern, effort }
 }
 
 fn Simplest.fill(self, total: Int) -> Fill {
   require @by_total.has(total)
 
   claim @supply.is_at_hand(result.slots, @slot_count)
-  claim weigh(result.slots) == total and @supply.bill(result.slots, 1) == @by_total[total].0.0
+  claim weigh(result.slots) == total
+    and @supply.bill(result.slots, 1) == @by_total[total].effort.price
 
-  pattern = @by_total[total].1
+  pattern = @by_total[total].pattern
   fill = @supply.fill(rollers.repeat(pattern, @slot_count), @slot_count) catch _ {
     panic("each pattern is even and at hand")
   }
@@ -125,9 +133,6 @@ fn Simplest.fill(self, total: Int) -> Fill {
   proof @supply.same_bill(pattern, @slot_count / pattern.size, fill.slots)
   fill
 }
-
-// The price, the number of weights, and then the gap between the lightest roller and the heaviest.
-type Effort = (Int, Int, Int)
 
 fn spread(pattern: [Grams]) -> Int {
   (pattern.max() else panic("it isn't empty")).units
@@ -186,7 +191,7 @@ spec fn Simplest.covers(self, pattern: [Grams]) -> Bool {
   not goes_around(pattern, @slot_count)
     or not @supply.can_fill(pattern, @slot_count / pattern.size)
     or (@by_total.get(repeated(weigh(pattern), pattern.size, @slot_count)) is some(kept)
-      and kept.0.0 <= @supply.bill(pattern, @slot_count / pattern.size))
+      and kept.effort.price <= @supply.bill(pattern, @slot_count / pattern.size))
 }
 
 // In thirds, and with each of the three in turn taking half of the slots.

@@ -6,7 +6,7 @@ fn shelves(weights: [Grams]) -> List<Shelf> { weights.map(grams => Shelf { grams
 type SmallWeight = Int where 8 <= it <= 14
 type FewSets = Int where 0 <= it <= 2
 
-// The sets that an arrangement opens, and how far apart its weights are.
+// How many weights an arrangement has, and how far apart they are.
 fn effort_of(slots: [Grams]) -> (Int, Int) {
   sorted = slots.sorted()
   (Set.of(slots).size, sorted[sorted.size - 1].units - sorted[0].units)
