@@ -105,7 +105,7 @@ pub fn try_each(drive: Drive, duty: Duty, fills: [Fill], springs: [Spring]) -> L
 
 // Puts the trials that pass in order of fuel use. Of two that use the same, the better climber
 // comes first.
-pub fn rank(trials: [Trial]) -> List<Trial> {
+pub fn by_fuel(trials: [Trial]) -> List<Trial> {
   claim is_permutation(result, trials.filter(trial => trial.verdict.faults.is_empty()))
   claim every i in 0..result.size {
     every j in i..result.size { result[i].fuel() <= result[j].fuel() }
@@ -143,7 +143,7 @@ pub fn Ranking.new(drive: Drive, duty: Duty, stock: Stock) -> Ranking {
   }
 
   claim every trial in result.trials { knows_its_reach(trial, drive, duty) }
-  claim identical(result.ranked, rank(result.trials))
+  claim identical(result.ranked, by_fuel(result.trials))
 
   // Nothing that passed uses less fuel than the first.
   claim every trial in result.trials {
@@ -179,5 +179,5 @@ pub fn Ranking.new(drive: Drive, duty: Duty, stock: Stock) -> Ranking {
       or verdict.is_true_of(trial.verdict.faults[0], drive, duty, tune(trial.fill, trial.spring))
   }
 
-  Ranking { trials, ranked: rank(trials) }
+  Ranking { trials, ranked: by_fuel(trials) }
 }

@@ -55,8 +55,8 @@ test "on equal fuel the better climber is first, and after that the order is kep
     trial.verdict.least_climb.climb = if at == 1 { 30 } else { 25 }
   }
 
-  expect rank(trials).map(trial => trial.fill.total_grams()) == [90, 84, 96]
-  expect rank([]).is_empty()
+  expect by_fuel(trials).map(trial => trial.fill.total_grams()) == [90, 84, 96]
+  expect by_fuel([]).is_empty()
 }
 
 test "the example is ranked by the fuel that the plain solver gives each combination" {

@@ -84,12 +84,12 @@ fn priced(trials: [Trial], fitted: Fitted, supply: Supply, costs: Costs) -> List
     not trial.passes() or any choice in result { identical(choice.trial, trial) }
   }
 
-  ranking.rank(trials).map(trial => Choice(trial, fitted, supply, costs))
+  ranking.by_fuel(trials).map(trial => Choice(trial, fitted, supply, costs))
 }
 
 // Drops the choices that are over the budget, and puts the lowest total first. On a tie, keeping
 // everything wins, then the lower cost, and then the order that they came in.
-fn rank(choices: [Choice], budget: Money?) -> List<Choice> {
+fn by_total_within(choices: [Choice], budget: Money?) -> List<Choice> {
   claim every listed in result {
     not is_too_dear(listed.cost, budget) and any choice in choices { identical(listed, choice) }
   }
@@ -221,7 +221,7 @@ pub fn Advice.new(
   trials = ranking.try_each(drive, duty, fills, springs)
   as_fitted = Trial(drive, duty, fitted.fill, fitted.spring)
   choices = priced(trials, fitted, supply, costs)
-  ranked = rank(choices, budget)
+  ranked = by_total_within(choices, budget)
 
   prove every spring in others {
     any tried in springs { identical(tried, spring) }
