@@ -87,6 +87,117 @@ fn priced(trials: [Trial], fitted: Fitted, supply: Supply, costs: Costs) -> List
   ranking.by_fuel(trials).map(trial => Choice(trial, fitted, supply, costs))
 }
 
+// The fitted spring, and then each stocked one that differs from it.
+fn springs_to_try(stocked: [Spring], fitted: Spring) -> List<Spring> {
+  claim result.size > 0 and identical(result[0], fitted)
+  claim every spring in stocked {
+    has_same_figures(spring, fitted) or any tried in result { identical(tried, spring) }
+  }
+
+  claim every tried in result {
+    identical(tried, fitted) or any spring in stocked { identical(tried, spring) }
+  }
+
+  [fitted] + stocked.filter(spring => differs(spring, fitted))
+}
+
+spec fn has_fault(drive: Drive, duty: Duty, fill: Fill, spring: Spring) -> Bool {
+  opaque
+  any fault: Fault {
+    verdict.is_true_of(fault, drive, duty, ranking.tune(fill, spring))
+  }
+}
+
+// It holds of each of these fills with each of these springs, unless the two have a fault.
+spec fn unless_faulty(
+  drive: Drive,
+  duty: Duty,
+  fills: [Fill],
+  springs: [Spring],
+  holds: fn(Fill, Spring) -> Bool,
+) -> Bool {
+  every spring in springs {
+    every fill in fills { has_fault(drive, duty, fill, spring) or holds(fill, spring) }
+  }
+}
+
+spec fn has_parts(choice: Choice, fill: Fill, spring: Spring) -> Bool {
+  identical(choice.trial.fill, fill) and identical(choice.trial.spring, spring)
+}
+
+// It passed, and wouldn't harm the rider. Its fuel and its reach are those of its own parts.
+spec fn is_sound(trial: Trial, drive: Drive, duty: Duty) -> Bool {
+  tune = ranking.tune(trial.fill, trial.spring)
+  trial.passes()
+    and verdict.is_harmless(drive, duty, tune)
+    and trial.verdict.fuel == fuel.average(fuel.legs(drive, duty, tune))
+    and ranking.knows_its_reach(trial, drive, duty)
+}
+
+// Tries each fill with each spring, and prices those that pass, in `rank`'s order.
+fn passing_choices(
+  drive: Drive,
+  duty: Duty,
+  fills: [Fill],
+  springs: [Spring],
+  fitted: Fitted,
+  supply: Supply,
+  costs: Costs,
+) -> List<Choice> {
+  proved require fills.has(fitted.fill)
+    and springs.size > 0
+    and identical(springs[0], fitted.spring)
+
+  spec as_fitted = Trial(drive, duty, fitted.fill, fitted.spring)
+  claim every choice in result {
+    is_sound(choice.trial, drive, duty) and is_priced(choice, fitted, supply, costs)
+  }
+
+  claim every choice in result {
+    (any fill in fills { identical(choice.trial.fill, fill) })
+      and (any spring in springs { identical(choice.trial.spring, spring) })
+  }
+
+  // Whatever has no fault is a choice, at its own cost.
+  claim unless_faulty(drive, duty, fills, springs, (fill, spring) => {
+    any choice in result {
+      has_parts(choice, fill, spring)
+        and choice.cost == cost_of(fill, spring, fitted, supply, costs)
+    }
+  })
+
+  // If what's fitted passes, keeping it is a choice, whose total is just its fuel.
+  claim if as_fitted.passes() {
+    any choice in result {
+      choice.is_kept and costs.is_fuel_bill(choice.total, as_fitted.fuel())
+    }
+  }
+
+  trials = ranking.try_each(drive, duty, fills, springs)
+
+  // For the claim about faults: a trial that doesn't pass has a fault, such as its first.
+  prove every trial in trials {
+    trial.passes() or has_fault(drive, duty, trial.fill, trial.spring)
+  } by {
+    prove trial.passes()
+      or verdict.is_true_of(
+        trial.verdict.faults[0],
+        drive,
+        duty,
+        ranking.tune(trial.fill, trial.spring),
+      )
+  }
+
+  // For the claim about keeping: what's fitted is one of the trials.
+  prove any trial in trials {
+    identical(trial.fill, fitted.fill)
+      and identical(trial.spring, fitted.spring)
+      and identical(trial.verdict, as_fitted.verdict)
+  }
+
+  priced(trials, fitted, supply, costs)
+}
+
 // Drops the choices that are over the budget, and puts the lowest total first. On a tie, keeping
 // everything wins, then the lower cost, and then the order that they came in.
 fn by_total_within(choices: [Choice], budget: Money?) -> List<Choice> {
@@ -98,6 +209,7 @@ fn by_total_within(choices: [Choice], budget: Money?) -> List<Choice> {
     is_too_dear(choice.cost, budget) or any listed in result { identical(listed, choice) }
   }
 
+  claim result.is_empty() == choices.all(choice => is_too_dear(choice.cost, budget))
   claim every i in 0..result.size {
     every j in i..result.size {
       result[i].total < result[j].total
@@ -125,29 +237,21 @@ pub fn Advice.new(
   budget: Money? = none,
 ) -> Advice {
   spec slot_count = drive.scooter.variator.slots
+  spec on_offer = Supply(stock.rollers, fitted.fill.slots)
+  spec all_fills = mixes.cheapest_fills(slot_count, on_offer, fitted.fill)
+  spec all_springs =
+    [fitted.spring] + stock.springs.filter(spring => not has_same_figures(spring, fitted.spring))
 
-  // What's listed wouldn't harm the rider, and its parts are either fitted or in stock.
+  // What's listed wouldn't harm the rider, and is charged for in full.
   claim every choice in result.ranked {
-    verdict.is_harmless(drive, duty, ranking.tune(choice.trial.fill, choice.trial.spring))
+    is_sound(choice.trial, drive, duty) and is_priced(choice, fitted, on_offer, costs)
   }
 
+  // Its parts are either fitted or in stock.
   claim every choice in result.ranked {
-    Supply(stock.rollers, fitted.fill.slots).is_at_hand(choice.trial.fill.slots, slot_count)
+    on_offer.is_at_hand(choice.trial.fill.slots, slot_count)
       and (identical(choice.trial.spring, fitted.spring)
         or any spring in stock.springs { identical(choice.trial.spring, spring) })
-  }
-
-  claim every choice in result.ranked {
-    is_priced(choice, fitted, Supply(stock.rollers, fitted.fill.slots), costs)
-  }
-
-  claim every choice in result.ranked {
-    tune = ranking.tune(choice.trial.fill, choice.trial.spring)
-    choice.trial.verdict.fuel == fuel.average(fuel.legs(drive, duty, tune))
-  }
-
-  claim every choice in result.ranked {
-    choice.trial.passes() and ranking.knows_its_reach(choice.trial, drive, duty)
   }
 
   // The rider is never offered what they can't pay for.
@@ -155,54 +259,29 @@ pub fn Advice.new(
     every choice in result.ranked { choice.cost <= limit }
   }
 
-  // Every choice that has no fault and isn't too dear is listed, and none has a lower total than
-  // the first.
-  spec others = stock.springs.filter(spring => not has_same_figures(spring, fitted.spring))
-  claim every spring in [fitted.spring] + others {
-    every fill in mixes.cheapest_fills(
-      slot_count,
-      Supply(stock.rollers, fitted.fill.slots),
-      fitted.fill,
-    ) {
-      (any fault: Fault {
-        verdict.is_true_of(fault, drive, duty, ranking.tune(fill, spring))
-      })
-        or is_too_dear(
-          cost_of(fill, spring, fitted, Supply(stock.rollers, fitted.fill.slots), costs),
-          budget,
-        )
-        or any choice in result.ranked {
-          identical(choice.trial.fill, fill) and identical(choice.trial.spring, spring)
-        }
-    }
-  }
+  // Whatever has no fault is listed, unless it's too dear.
+  claim unless_faulty(drive, duty, all_fills, all_springs, (fill, spring) => {
+    is_too_dear(cost_of(fill, spring, fitted, on_offer, costs), budget)
+      or any choice in result.ranked { has_parts(choice, fill, spring) }
+  })
 
+  // The lowest total comes first.
   claim every i in 0..result.ranked.size {
     every j in i..result.ranked.size { result.ranked[i].total <= result.ranked[j].total }
   }
 
-  // The cheapest is a real cure at its full price, and nothing that has no fault costs less. A
-  // budget leaves the rider with no choice just when it's short of that.
+  // The cheapest is a real cure at its full price.
   claim if result.cheapest is some(choice) {
-    verdict.is_harmless(drive, duty, ranking.tune(choice.trial.fill, choice.trial.spring))
-      and is_priced(choice, fitted, Supply(stock.rollers, fitted.fill.slots), costs)
+    is_sound(choice.trial, drive, duty) and is_priced(choice, fitted, on_offer, costs)
   }
 
-  claim every spring in [fitted.spring] + others {
-    every fill in mixes.cheapest_fills(
-      slot_count,
-      Supply(stock.rollers, fitted.fill.slots),
-      fitted.fill,
-    ) {
-      (any fault: Fault {
-        verdict.is_true_of(fault, drive, duty, ranking.tune(fill, spring))
-      })
-        or (result.cheapest is some(choice)
-          and choice.cost
-            <= cost_of(fill, spring, fitted, Supply(stock.rollers, fitted.fill.slots), costs))
-    }
-  }
+  // Nothing that has no fault costs less than it.
+  claim unless_faulty(drive, duty, all_fills, all_springs, (fill, spring) => {
+    result.cheapest is some(choice)
+      and choice.cost <= cost_of(fill, spring, fitted, on_offer, costs)
+  })
 
+  // A budget leaves the rider with no choice just when it's short of the cheapest.
   claim result.ranked.is_empty()
     == (result.cheapest is not some(choice) or is_too_dear(choice.cost, budget))
 
@@ -217,74 +296,19 @@ pub fn Advice.new(
 
   supply = Supply(stock.rollers, fitted.fill.slots)
   fills = mixes.cheapest_fills(drive.scooter.variator.slots, supply, fitted.fill)
-  springs = [fitted.spring] + stock.springs.filter(spring => differs(spring, fitted.spring))
-  trials = ranking.try_each(drive, duty, fills, springs)
-  as_fitted = Trial(drive, duty, fitted.fill, fitted.spring)
-  choices = priced(trials, fitted, supply, costs)
-  ranked = by_total_within(choices, budget)
+  springs = springs_to_try(stock.springs, fitted.spring)
+  choices = passing_choices(drive, duty, fills, springs, fitted, supply, costs)
 
-  prove every spring in others {
+  // For the two claims about what has no fault: they cover only springs that were tried.
+  prove every spring in all_springs {
     any tried in springs { identical(tried, spring) }
   }
 
-  prove every tried in springs {
-    identical(tried, fitted.spring) or any spring in stock.springs { identical(tried, spring) }
+  Advice {
+    fitted: Trial(drive, duty, fitted.fill, fitted.spring),
+    ranked: by_total_within(choices, budget),
+    cheapest: choices.min_by(choice => choice.cost),
   }
-
-  prove identical(springs[0], fitted.spring)
-  prove every trial in trials {
-    trial.passes()
-      or verdict.is_true_of(
-        trial.verdict.faults[0],
-        drive,
-        duty,
-        ranking.tune(trial.fill, trial.spring),
-      )
-  }
-
-  prove every spring in springs {
-    every fill in fills {
-      (any fault: Fault {
-        verdict.is_true_of(fault, drive, duty, ranking.tune(fill, spring))
-      })
-        or any choice in choices {
-          identical(choice.trial.fill, fill)
-            and identical(choice.trial.spring, spring)
-            and choice.cost == cost_of(fill, spring, fitted, supply, costs)
-        }
-    }
-  }
-
-  prove every spring in springs {
-    every fill in fills {
-      (any fault: Fault {
-        verdict.is_true_of(fault, drive, duty, ranking.tune(fill, spring))
-      })
-        or is_too_dear(cost_of(fill, spring, fitted, supply, costs), budget)
-        or any choice in ranked {
-          identical(choice.trial.fill, fill) and identical(choice.trial.spring, spring)
-        }
-    }
-  }
-
-  // Naming a choice that's within the budget keeps the proof about the cheapest quick.
-  prove ranked.is_empty() or any choice in choices { not is_too_dear(choice.cost, budget) } by {
-    prove ranked.is_empty() or any choice in choices { identical(ranked[0], choice) }
-  }
-
-  prove any trial in trials {
-    identical(trial.fill, fitted.fill)
-      and identical(trial.spring, fitted.spring)
-      and identical(trial.verdict, as_fitted.verdict)
-  }
-
-  prove if as_fitted.passes() {
-    any choice in ranked {
-      choice.is_kept and costs.is_fuel_bill(choice.total, as_fitted.fuel())
-    }
-  }
-
-  Advice { fitted: as_fitted, ranked, cheapest: choices.min_by(choice => choice.cost) }
 }
 
 // The trial of every choice that passed, within the budget.
