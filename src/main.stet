@@ -113,7 +113,7 @@ fn parts(loaded: Sheet, options: Show) -> (Fill, Spring) {
   supply = loaded.supply()
   pattern = if options.rollers is some(text) { parse_pattern(text) } else { copy supply.fitted }
   fill = supply.fill(rollers.repeat(pattern, slots), slots) catch refusal {
-    fail Mistake { message: report.refusal(refusal, pattern, slots, supply.fitted) }
+    fail Mistake { message: refusal.message() }
   }
 
   name = options.spring else sheet.fitted_name

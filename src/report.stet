@@ -3,7 +3,7 @@ import unicode { Align }
 import ./fuel { Fuel, Leg }
 import ./money { Costs, Money }
 import ./ranking { Ranking, Trial }
-import ./rollers { Fill, Grams, Refusal }
+import ./rollers { Fill }
 import ./sheet { Sheet }
 import ./swap { Advice, Choice }
 import ./sweep { Reading }
@@ -245,19 +245,6 @@ fn ride_table(legs: [Leg]) -> Text {
   unicode.format_table([heading] + rows, [:left, :right, :right, :right, :right, :right])
 }
 
-// Says why a pattern can't fill the slots.
-pub fn refusal(reason: Refusal, pattern: [Grams], slots: Int, fitted: [Grams] = []) -> Text {
-  match reason {
-    :not_full => "{pattern.size} weights can't be repeated to fill {slots} slots"
-    :uneven => "each weight must be spaced evenly around the pulley, and be there at least twice"
-    :out_of_stock(grams) => {
-      have = fitted.count(each => each == grams)
-      "no set of {plain(grams)} g rollers is in stock"
-        + if have > 0 { ", and only {have} are fitted" } else { "" }
-    }
-  }
-}
-
 // Such as "3 x 12 g + 3 x 15 g".
 fn fill_name(fill: Fill) -> Text {
   fill.weights()
@@ -267,4 +254,4 @@ fn fill_name(fill: Fill) -> Text {
 
 fn reasons(found: Verdict) -> Text { found.faults.map(fault => fault.label).join(", ") }
 fn km_per_liter(used: Fuel) -> Text { (100.0 / F64(used)).to_fixed(1) }
-pub fn plain<D: Decimal>(number: D) -> Text { number.text().without_trailing_zeros() }
+fn plain<D: Decimal>(number: D) -> Text { number.text().without_trailing_zeros() }

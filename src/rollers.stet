@@ -22,14 +22,29 @@ spec fn is_spaced_at(slots: [Grams], at: Int) -> Bool {
     and slots[(at + slots.size / alike) % slots.size] == slots[at]
 }
 
-pub type Refusal = not_full | uneven | out_of_stock(Grams)
+// Why some rollers can't fill the slots.
+pub type Refusal =
+  | not_full(given: Int, slots: Int)
+  | uneven
+  | out_of_stock(grams: Grams, fitted: Int)
+
+pub fn Refusal.message(self) -> Text {
+  match self {
+    :not_full(given, slots) => "{given} weights can't be repeated to fill {slots} slots"
+    :uneven => "each weight must be spaced evenly around the pulley, and be there at least twice"
+    :out_of_stock(
+      grams, fitted,
+    ) => "no set of {grams.text().without_trailing_zeros()} g rollers is in stock"
+      + if fitted > 0 { ", and only {fitted} are fitted" } else { "" }
+  }
+}
 
 // It doesn't ask where the rollers come from. `Supply.fill` does.
 pub fn Fill.new(take slots: List<Grams>, slot_count: SlotCount) -> Fill {
   claim succeeds == ((old slots).size == slot_count and evenly_spaced(old slots))
   claim if succeeds { result.slots == old slots }
 
-  if slots.size != slot_count { fail Refusal.not_full }
+  if slots.size != slot_count { fail Refusal.not_full(slots.size, slot_count) }
   for at in 0..slots.size {
     if not has_even_gaps(slots, at) { fail Refusal.uneven }
   }
@@ -60,7 +75,10 @@ pub fn repeat(pattern: [Grams], slot_count: SlotCount) -> List<Grams> {
     }
   }
 
-  if pattern.is_empty() or slot_count % pattern.size != 0 { fail Refusal.not_full }
+  if pattern.is_empty() or slot_count % pattern.size != 0 {
+    fail Refusal.not_full(pattern.size, slot_count)
+  }
+
   var slots = List<Grams>()
   for done in 0..slot_count / pattern.size {
     invariant weigh(slots) == weigh(pattern) * done

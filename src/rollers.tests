@@ -48,8 +48,8 @@ test "a pattern repeats around the pulley" {
 }
 
 test "a pattern is refused if it leaves slots over or is uneven" {
-  expect Fill.repeating([], 6) fails :not_full
-  expect Fill.repeating([12, 14, 12, 14], 6) fails :not_full
+  expect Fill.repeating([], 6) fails :not_full(0, 6)
+  expect Fill.repeating([12, 14, 12, 14], 6) fails :not_full(4, 6)
   expect Fill.repeating([12, 12, 14], 6) fails :uneven
   expect Fill.repeating([12, 12, 12, 14, 14, 14], 6) fails :uneven
 }

@@ -4,7 +4,6 @@ import ./drive { Drive, Newtons, Scooter, SpringRate }
 import ./duty { Duty }
 import ./money { Costs }
 import ./ranking { Fitted, Spring, Stock }
-import ./report
 import ./rollers { Fill, Grams }
 import ./supply { Supply, is_stocked }
 import ./variator { SlotCount }
@@ -79,7 +78,7 @@ pub fn parse(source: [u8]) -> Sheet {
 // Rollers that are already on a scooter have to be spaced evenly too, but needn't be in stock.
 fn fit(parts: WrittenParts, slots: SlotCount, stock: Stock) -> Fitted {
   fill = Fill.repeating(parts.rollers, slots) catch refusal {
-    fail Invalid { message: "fitted.rollers: {report.refusal(refusal, parts.rollers, slots)}" }
+    fail Invalid { message: "fitted.rollers: {refusal.message()}" }
   }
 
   if stock.springs.find_where(spring => spring.name == fitted_name) is some(at) {

@@ -95,7 +95,7 @@ pub fn Supply.fill(self, take slots: List<Grams>, slot_count: SlotCount) -> Fill
       if not rollers.has_even_gaps(slots, earlier) { fail Refusal.uneven }
     }
 
-    fail Refusal.out_of_stock(grams)
+    fail Refusal.out_of_stock(grams, @fitted.count(each => each == grams))
   }
 
   Fill(slots, slot_count)

@@ -30,8 +30,8 @@ test "a fill is refused if a weight isn't on the shelf, or if it's uneven or lea
     Shelf { grams: 15, sets: 0 },
   ])
   expect shop.fill(rollers.repeat([14, 12], 6), 6).slots == [14, 12, 14, 12, 14, 12]
-  expect shop.fill(rollers.repeat([12, 13], 6), 6) fails :out_of_stock(13)
-  expect shop.fill(rollers.repeat([15], 6), 6) fails :out_of_stock(15)
+  expect shop.fill(rollers.repeat([12, 13], 6), 6) fails :out_of_stock(13, 0)
+  expect shop.fill(rollers.repeat([15], 6), 6) fails :out_of_stock(15, 0)
   expect shop.fill(rollers.repeat([12, 12, 14], 6), 6) fails :uneven
-  expect shop.fill([12, 14, 12, 14], 6) fails :not_full
+  expect shop.fill([12, 14, 12, 14], 6) fails :not_full(4, 6)
 }
