@@ -2,7 +2,7 @@
 // cruise can be harder on the engine or the belt than full throttle is.
 import ./drive { Drive, State, Tune }
 import ./duty { Duty, Kmh }
-import ./sweep { Reading, Speed }
+import ./reading { Reading, Speed }
 
 // Where it settles on a cruise. Claims go by these forces, before any reading is made of them.
 spec fn forces(drive: Drive, tune: Tune, kmh: Kmh, carried_kg: F64) -> State {

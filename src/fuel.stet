@@ -1,7 +1,8 @@
 // Runs a tune through the typical rides at part throttle, and adds up the fuel.
 import ./drive { Drive, Tune }
 import ./duty { Duty, Ride }
-import ./sweep { Reading, Speed, whole }
+import ./numbers { whole }
+import ./reading { Reading, Speed }
 
 pub type Fuel = Decimal(3)  // In liters per 100 km.
 

@@ -3,12 +3,12 @@ import cli
 import io
 import system
 import ./money { Money }
+import ./numbers { Hundredths }
 import ./ranking { Ranking, Spring, Trial }
 import ./report
 import ./rollers { Fill, Grams }
 import ./sheet { Sheet }
 import ./swap { Advice }
-import ./variator { Hundredths }
 import ./verdict { Fault }
 
 const max_input_bytes = 10_000_000

@@ -3,10 +3,11 @@ import unicode { Align }
 import ./fuel { Fuel, Leg }
 import ./money { Costs, Money }
 import ./ranking { Ranking, Trial }
+import ./reading { Reading }
 import ./rollers { Fill }
 import ./sheet { Sheet }
 import ./swap { Advice, Choice }
-import ./sweep { Reading }
+import ./sweep
 import ./verdict { Fault, Verdict }
 
 // Lists the best `top` combinations, and counts the reasons for which others were rejected. Those

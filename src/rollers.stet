@@ -1,5 +1,6 @@
 // A fill is a roller in every slot of the variator, with each weight spaced evenly around it.
-import ./variator { Hundredths, SlotCount }
+import ./numbers { Hundredths }
+import ./variator { SlotCount }
 
 pub type Grams = Hundredths where 0.1 <= it <= 1000
 

@@ -4,8 +4,9 @@ import ./chassis { Chassis }
 import ./drive { Drive, Scooter, TorqueCam, Tune }
 import ./duty { Climb, Duty, Ride }
 import ./engine { Engine, Point }
+import ./numbers { Hundredths }
 import ./pulleys { Pulley, Pulleys }
-import ./variator { Hundredths, RampPoint, Variator }
+import ./variator { RampPoint, Variator }
 
 pub fn scooter() -> Scooter {
   Scooter {

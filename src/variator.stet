@@ -1,8 +1,8 @@
 // The rollers' push on the front pulley, which the shape of their ramps decides.
 import math { tau }
 import ./curve { interpolate }
+import ./numbers { Hundredths }
 
-pub type Hundredths = Decimal(2)
 pub type Travel = Hundredths where 0 <= it <= 10_000
 pub type Radius = Hundredths where 1 <= it <= 10_000
 pub type SlotCount = Int where 2 <= it <= 100

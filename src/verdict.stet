@@ -3,7 +3,8 @@ import ./cruise
 import ./drive { Drive, Tune }
 import ./duty { Duty }
 import ./fuel { Fuel, Leg }
-import ./sweep { Reading, Speed }
+import ./reading { Reading, Speed }
+import ./sweep
 
 pub table Fault | label: Str {
   slips         | "slips the belt"
