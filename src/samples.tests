@@ -3,7 +3,7 @@ import random
 import ./chassis { Chassis }
 import ./drive { Drive, Scooter, TorqueCam, Tune }
 import ./duty { Climb, Duty, Ride }
-import ./engine { Engine, Point }
+import ./engine { Engine, NewtonMeters, Point, Rpm }
 import ./numbers { Hundredths }
 import ./pulleys { Pulley, Pulleys }
 import ./variator { RampPoint, Variator }
@@ -65,6 +65,18 @@ pub fn duty() -> Duty {
 
 pub fn tune(roller_grams: Int, preload_n: Int = 330) -> Tune {
   Tune { roller_grams: F64(roller_grams), preload_n: F64(preload_n), rate_n_per_mm: 8.0 }
+}
+
+// Adds a dip or a spike to the engine's curve, as points of an rpm and a torque. Each burns what
+// the point before it does.
+pub fn splice_torques(edit changed: Scooter, points: [(Rpm, NewtonMeters)]) {
+  var curve = copy changed.engine.curve
+  for (rpm, torque_nm) in points {
+    at = curve.partition_point(point => point.rpm < rpm)
+    curve = curve[..at] + [Point { ..curve[at - 1], rpm, torque_nm }] + curve[at..]
+  }
+
+  changed.engine.curve = curve
 }
 
 pub data Rig { scooter: Scooter, duty: Duty, tune: Tune }

@@ -2,7 +2,6 @@ import ./belt { Friction }
 import ./chassis { Chassis }
 import ./drive { Newtons, Scooter, SpringRate, TorqueCam }
 import ./duty { Percent, Ride }
-import ./engine { Point }
 import ./reference
 import ./samples
 import ./variator { RampPoint }
@@ -122,14 +121,7 @@ test "an overspeed is found where a bump in the torque briefly holds a lower gea
     RampPoint { travel_mm: 13, roller_radius_mm: 46.1 },
   ]
 
-  (lower, last) = (scooter.engine.curve[..4], scooter.engine.curve[4])
-  bump: List<Point> = [
-    Point { ..last, rpm: 9000, torque_nm: 6.5 },
-    Point { ..last, rpm: 9100, torque_nm: 7.0 },
-    Point { ..last, rpm: 9200, torque_nm: 6.2 },
-  ]
-
-  scooter.engine.curve = lower + bump + [last]
+  samples.splice_torques(edit scooter, [(9000, 6.5), (9100, 7.0), (9200, 6.2)])
   drive = Drive(scooter)
   duty = Duty { ..samples.duty(), top_speed_kmh: 60 }
   tune = samples.tune(54, 310)
