@@ -11,7 +11,7 @@ type DragPercent = Int where 30 <= it <= 90
 type RiderKg = Int where 40 <= it <= 110
 type Weight = Int where 7 <= it <= 20
 type Preload = Int where 100 <= it <= 300
-type Grade = Int where 20 <= it <= 30
+type RampPercent = Int where 20 <= it <= 30
 type Thousands = Int where 0 <= it <= 150
 
 // Runs a test's commands on a machine that has this file as ojek.json.
@@ -82,7 +82,7 @@ test "whatever passes and still gains at the top speed is warned of, and nothing
 test "swap says that nothing passes only if no budget would do, and else names the least that would" (
   grams: Weight,
   preload_n: Preload,
-  grade: Grade,
+  grade: RampPercent,
   labor: Thousands,
   budget: Thousands,
 ) {

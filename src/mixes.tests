@@ -32,7 +32,7 @@ test "six slots get the simplest fill of each total that any even arrangement ha
   expect_simplest_fills(6, shelves.map(((grams, sets)) => Shelf { grams: Grams(grams), sets }))
 }
 
-test "so does any other number of slots" {
+test "two to nine slots get the simplest fill of each total that any even arrangement has" {
   expect_simplest_fills(each(2..=9), shelves([13, 9, 10.25]))
 }
 

@@ -14,7 +14,7 @@ test "a swap pays back at the first whole km that covers its cost" {
   expect costs.pays_back_km(0, 3, 2) == 0
 }
 
-test "one that saves no fuel never pays back, even if it's free" {
+test "a swap that saves no fuel never pays back, even if it's free" {
   expect costs.pays_back_km(each(0, 107_000), 2.049, each(2.049, 2.05)) is none
 }
 

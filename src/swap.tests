@@ -119,7 +119,8 @@ fn plain_prices(shelves: [Shelf], fitted: [Grams]) -> Map<Int, Int> {
   least
 }
 
-// The ticket's rules, with no search. It shares only the verdict with the program.
+// Prices every choice and sorts them, as README.md and NOTES.md say that `swap` does, but with no
+// search. It shares only the verdict with the program.
 fn plain_advice(springs: [Spring], shelves: [Shelf], fitted: [Grams], costs: Costs) -> List<Line> {
   drive = Drive(samples.scooter())
   var lines = List<Line>()

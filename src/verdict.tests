@@ -33,7 +33,7 @@ test "a ride counts for slip and engine speed, but its part throttle says nothin
   expect faults_with(reading(25), reading(10, 9001, 100.1, 0)) == [:slips, :overspeeds]
 }
 
-test "so does a cruise, which passes on a limit too" {
+test "a cruise counts for slip and engine speed but not for climbing, and passes on a limit" {
   expect faults_with(reading(25), cruises: [reading(10, 9001, 100.1, 0)]) == [:slips, :overspeeds]
   expect faults_with(reading(25), cruises: [reading(10)]) == []
 }
@@ -69,11 +69,11 @@ test "each fault comes from the tune that a mechanic would expect" {
     == [:falls_behind]
 }
 
-type Grams = Int where 40 <= it <= 170
+type TotalGrams = Int where 40 <= it <= 170
 type Preload = Int where 1 <= it <= 600
 
 test "a tune that passes is safe at speeds and throttles that weren't read" (
-  grams: Grams,
+  grams: TotalGrams,
   preload: Preload,
 ) {
   drive = Drive(samples.scooter())
@@ -92,13 +92,13 @@ test "a tune that passes is safe at speeds and throttles that weren't read" (
   }
 }
 
-type AnyGrams = F64 where 0.2 <= it <= 100_000.0
+type AnyTotalGrams = F64 where 0.2 <= it <= 100_000.0
 
 test "figures from anywhere in their ranges get a verdict, however absurd they are" (
   chassis: Chassis,
   torque_cam: TorqueCam,
   belt_friction: Friction,
-  roller_grams: AnyGrams,
+  roller_grams: AnyTotalGrams,
   preload_n: Newtons,
   rate_n_per_mm: SpringRate,
 ) {

@@ -44,7 +44,7 @@ test "uneven ramp points stop every command, even past the pulley's reach" with 
   })
 }
 
-test "so do ramp points that are close together" with scenarios {
+test "ramp points that are close together stop every command" with scenarios {
   points = List.filled_by(53, quarters => {
     x = F64(quarters) / 4.0
     (x, 28.0 + 1.7 * x - 0.0473 * x * x)
